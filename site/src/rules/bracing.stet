@@ -1,0 +1,127 @@
+// A house with its icing. This is where the puzzle's rules are kept.
+import ./frame { Bar }
+import ./freedom { Freedom }
+import ./house { House }
+import ./motion { Motion, is_rigid, stops_nothing }
+
+pub type Refusal =
+  | one_gumdrop
+  | on_a_stick
+  | already_piped
+  | window_in_way(Size)
+  | gumdrop_in_way(Size)
+  | icing_in_way(Bar)
+  | bag_too_low
+
+pub type Bracing {
+  pub readonly house: House,
+  pub readonly braces: List<Bar>,
+  // How the house can move with no icing, and with the icing that it has.
+  pub readonly bare: Freedom,
+  pub readonly freedom: Freedom,
+}
+  claim @bare.joints == @house.joints and @bare.bars == @house.sticks
+  claim @freedom.joints == @house.joints and @freedom.bars == @house.sticks + @braces
+  claim @freedom.count() >= @bare.count() - @braces.size
+  claim every brace in @braces { brace.to < @house.joints.size }
+  // The bag is never overdrawn.
+  claim @braces.sum(brace => @house.cost(brace)) <= @house.bag
+  // No brace covers a window, crosses another brace, or is piped twice.
+  claim every brace in @braces {
+    every window in @house.windows { not window.blocks(brace.segment(@house.joints)) }
+  }
+  claim every later in 0..@braces.size {
+    every earlier in 0..later {
+      @braces[earlier] != @braces[later]
+        and not @house.are_crossed(@braces[earlier], @braces[later])
+    }
+  }
+
+pub fn Bracing.new(house: House) -> Bracing {
+  claim result.house == house and result.braces.is_empty()
+
+  bare = Freedom(house.joints).with_bars(house.sticks)
+  Bracing { house, braces: [], bare, freedom: bare }
+}
+
+pub fn Bracing.free_motions(self) -> Size { @freedom.count() }
+
+pub fn Bracing.fewest_braces(self) -> Size { @bare.count() }
+
+pub fn Bracing.icing_used(self) -> Int { @braces.sum(brace => @house.cost(brace)) }
+
+pub fn Bracing.icing_left(self) -> Int { @house.bag - @icing_used() }
+
+pub fn Bracing.passes(self) -> Bool {
+  // A house passes just if no joint can move while every stick and brace keeps its length.
+  claim result == is_rigid(@house.joints, @house.sticks + @braces)
+
+  // What the page calls the fewest braces can't be beaten.
+  claim if result { @braces.size >= @fewest_braces() }
+
+  @free_motions() == 0
+}
+
+pub fn Bracing.is_wasted(self, at: Size) -> Bool {
+  require at < @braces.size
+
+  // A brace is called wasted just if removing it frees no motion.
+  claim result == stops_nothing(@house.joints, @house.sticks + @braces.without(at), @braces[at])
+
+  @bare.with_bars(all_but(at, @braces)).holds(@braces[at])
+}
+
+pub fn Bracing.wasted(self) -> List<Bar> {
+  claim result
+    == range_list(0, @braces.size)
+      .filter(at => stops_nothing(@house.joints, @house.sticks + @braces.without(at), @braces[at]))
+      .map(at => @braces[at])
+
+  var wasted = List<Bar>()
+  for at, brace in @braces {
+    if @is_wasted(at) { wasted.push(brace) }
+  }
+
+  wasted
+}
+
+pub fn Bracing.refusal(self, brace: Bar) -> Refusal? {
+  require brace.to < @house.joints.size
+
+  if brace.from == brace.to { return :one_gumdrop }
+  if @house.sticks.has(brace) { return :on_a_stick }
+  if @braces.has(brace) { return :already_piped }
+  if @house.window_in_way(brace) is some(window) { return :window_in_way(window) }
+  if @house.gumdrop_in_way(brace) is some(joint) { return :gumdrop_in_way(joint) }
+  if @braces.first_where(other => @house.are_crossed(other, brace)) is some(other) {
+    return :icing_in_way(other)
+  }
+
+  if @house.cost(brace) > @icing_left() { return :bag_too_low }
+  none
+}
+
+pub fn Bracing.pipe(edit self, brace: Bar) fails Refusal {
+  // The count of free motions never rises when a brace is added.
+  claim @free_motions() <= old @free_motions()
+  claim @house == old @house
+  claim succeeds == (old @refusal(brace) is none)
+  claim if fails { identical(self, old self) } else { @braces == old @braces + [brace] }
+
+  if @refusal(brace) is some(refusal) { fail refusal }
+  @braces.push(brace)
+  @freedom = @freedom.with_bar(brace)
+}
+
+pub fn Bracing.nibble(edit self, at: Size) {
+  require at < @braces.size
+  claim @house == old @house and @braces == (old @braces).without(at)
+
+  // Someone who nibbles a brace that the page calls wasted never brings their house down.
+  claim if old @passes() and old @is_wasted(at) { @passes() }
+
+  _ = @braces.remove(at)
+  @freedom = @bare.with_bars(@braces)
+}
+
+fn all_but(at: Size, bars: [Bar]) -> List<Bar> { bars[..at] + bars[at + 1..] }

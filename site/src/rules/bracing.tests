@@ -1,0 +1,44 @@
+import ./house { bars_named }
+import ./samples { bar, cottage_with }
+
+test "a house passes once its last motion is stopped" {
+  expect ["", "AE", "DH", "AE DH"].map(braces => cottage_with(braces).free_motions())
+    == [2, 1, 1, 0]
+  expect cottage_with("AE DH").passes()
+  expect not cottage_with("AE AB").passes()
+}
+
+test "a brace takes its length in icing, and nibbling gives that back" {
+  var bracing = cottage_with("AE DH")
+  expect bracing.icing_used() == 50 + 34 and bracing.icing_left() == 34
+  bracing.nibble(0)
+  expect bracing.icing_left() == 84 and bracing.free_motions() == 1
+}
+
+test "each mistake has its own refusal" {
+  bracing = cottage_with("AE")
+  expect bracing.refusal(bar("DD")) == :one_gumdrop
+  expect bracing.refusal(bar("ED")) == :on_a_stick
+  expect bracing.refusal(bar("EA")) == :already_piped
+  expect bracing.refusal(bar("BF")) == :window_in_way(0)
+  expect bracing.refusal(bar("DF")) == :gumdrop_in_way(4)
+  expect bracing.refusal(bar("BD")) == :icing_in_way(bar("AE"))
+}
+
+test "icing may run over a stick" { expect cottage_with("").refusal(bar("GF")) is none }
+
+test "the bag can be emptied, but not overdrawn" {
+  expect cottage_with("AE DH FH").icing_left() == 0
+  expect cottage_with("AE DH AB").refusal(bar("FH")) == :bag_too_low
+}
+
+test "braces that do one job are all wasted, until one of them is nibbled" {
+  var bracing = cottage_with("DH AE FH")
+  expect bracing.wasted() == bars_named("DH FH")
+  bracing.nibble(0)
+  expect bracing.passes() and bracing.wasted().is_empty()
+}
+
+test "a brace can be wasted in a house that still moves" {
+  expect cottage_with("AB DH").wasted() == bars_named("AB")
+}
