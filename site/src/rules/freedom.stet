@@ -39,6 +39,15 @@ pub fn Freedom.count(self) -> Size {
 
 pub fn Freedom.can_move(self, joint: Size) -> Bool { @modes.any(mode => mode.moves(joint)) }
 
+pub fn Freedom.turn_together(self, one: Bar, other: Bar) -> Bool {
+  one_scale = one.segment(@joints).length_squared()
+  other_scale = other.segment(@joints).length_squared()
+  @modes.all(
+    mode => mode.spin(@joints, one).mul_int(other_scale)
+      == mode.spin(@joints, other).mul_int(one_scale)
+  )
+}
+
 // Whether the ends of this bar would keep their distance even without it.
 pub fn Freedom.holds(self, bar: Bar) -> Bool {
   claim result == stops_nothing(@joints, @bars, bar)

@@ -38,6 +38,14 @@ pub fn Mode.stretch(self, joints: [Joint], bar: Bar) -> Integer {
   across.add(down)
 }
 
+// How fast a bar turns, times the square of its length.
+pub fn Mode.spin(self, joints: [Joint], bar: Bar) -> Integer {
+  (start, end) = (joints[bar.from].at, joints[bar.to].at)
+  across = @speeds[2 * bar.to].sub(@speeds[2 * bar.from]).mul_int(end.y - start.y)
+  down = @speeds[2 * bar.to + 1].sub(@speeds[2 * bar.from + 1]).mul_int(end.x - start.x)
+  down.sub(across)
+}
+
 // Mixes in just enough of `pivot` to keep the bar's length.
 pub fn Mode.balanced_by(self, pivot: Mode, joints: [Joint], bar: Bar) -> Mode {
   proved require pivot.speeds.size == @speeds.size and pivot.motion().stretch(joints, bar) != 0
