@@ -1,0 +1,21 @@
+/* The board is as wide as it can be while the whole page still fits in the window. */
+.page {
+  --board: clamp(36rem, (100dvh - 11.5rem) * 1.25, 66rem);
+  --card-width: 21.5rem;
+  display: grid;
+  grid-template-columns: minmax(0, 1fr);
+  gap: 0.75rem;
+  max-width: calc(var(--board) + var(--card-width) + 3rem);
+  margin-inline: auto;
+  padding: 0.75rem 1rem;
+}
+
+header { display: flex; align-items: center; gap: 0.25rem; color: var(--cream) }
+h1 { margin: 0 auto 0 0; color: inherit; font-size: clamp(1.4rem, 5vw, 2rem); font-style: italic; line-height: 1.1 }
+main { display: grid; grid-template-columns: minmax(0, 1fr) var(--card-width); gap: 1rem }
+.stage { position: relative; overflow: hidden; border-radius: 18px; background: #e4e3f7 }
+
+@media (max-width: 56rem) {
+  .page { padding-inline: 0.5rem }
+  main { grid-template-columns: minmax(0, 1fr); gap: 0.5rem }
+}

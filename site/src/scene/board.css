@@ -1,0 +1,1 @@
+svg { display: block; width: 100%; touch-action: none; user-select: none; -webkit-user-select: none }

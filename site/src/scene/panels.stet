@@ -1,0 +1,66 @@
+// The walls, roofs and windows, which go wherever the gumdrops take them.
+import ../rules/house { House, Opening }
+import ./pose { Pose, Warp, spot_of }
+
+pub view Panels(house: House, pose: Pose) {
+  <defs>
+    <pattern id="scallops" width="36" height="40" patternUnits="userSpaceOnUse">
+      <path class="scallop" d="M0 0a18 18 0 0 0 36 0M-18 20a18 18 0 0 0 36 0a18 18 0 0 0 36 0"/>
+    </pattern>
+    <pattern id="pricks" width="44" height="44" patternUnits="userSpaceOnUse">
+      <circle class="prick" cx="11" cy="11" r="2"/>
+      <circle class="prick" cx="33" cy="33" r="2"/>
+    </pattern>
+  </defs>
+  for at, panel in house.panels key at {
+    outline = pose.outline(panel.corners)
+    <polygon class="panel {panel.finish.name}" points={outline}/>
+    if panel.finish == :wall {
+      <polygon fill="url(#pricks)" points={outline}/>
+    } else {
+      <polygon fill="url(#scallops)" points={outline}/>
+    }
+  }
+}
+
+pub view Windows(house: House, pose: Pose, is_lit: Bool = false, in_way: Size? = none) {
+  for at, window in house.windows key at {
+    warp = warp_of(window, house, pose)
+    <g
+      class="window"
+      class.lit={is_lit}
+      class.in-way={in_way == at}
+      transform="matrix({warp.across.x} {warp.across.y} {warp.down.x} {warp.down.y} {warp.origin.x} {warp.origin.y})"
+    >
+      <Glass window={window}/>
+    </g>
+  }
+}
+
+fn warp_of(window: Opening, house: House, pose: Pose) -> Warp {
+  center = spot_of(window.center)
+  panel = house.panels.first_where(panel => pose.surrounds(panel.corners, center))
+    else panic("a window isn't in any panel")
+  pose.warp(panel.corners, center)
+}
+
+view Glass(window: Opening) {
+  (x, y) = (window.half_width, window.half_height)
+
+  match window.shape {
+    :round => {
+      <circle class="glass" r={x - 2}/>
+      <path class="bars" d="M{2 - x} 0H{x - 2}M0 {2 - y}V{y - 2}"/>
+    }
+    :square => {
+      <rect class="glass" x={2 - x} y={2 - y} width={2 * x - 4} height={2 * y - 4} rx="2"/>
+      <path class="bars" d="M{2 - x} 0H{x - 2}M0 {2 - y}V{y - 2}"/>
+    }
+    // A door goes on down behind the snow, so that no gap opens under it when its wall leans.
+    :door => {
+      <rect class="door" x={2 - x} y={2 - y} width={2 * x - 4} height={2 * y + 16} rx="4"/>
+      <circle class="wreath" cy={-y / 3} r="11"/>
+      <circle class="knob" cx={x - 11} cy={y / 4} r="3.5"/>
+    }
+  }
+}

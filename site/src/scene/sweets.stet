@@ -1,0 +1,26 @@
+// The sticks, the icing and the gumdrops.
+import ../rules/frame { Bar }
+import ../rules/house { letter, name_of }
+import ./pose { Pose, Spot, coordinates }
+
+pub view Stick(bar: Bar, pose: Pose) {
+  line = pose.line(bar)
+
+  <g class="stick" data-bar={name_of(bar)}>
+    <polyline class="crust" points={line}/>
+    <polyline class="crumb" points={line}/>
+    <polyline class="holes" points={line}/>
+  </g>
+}
+
+pub view Gumdrop(joint: Size, spot: Spot, is_stuck: Bool, ...g) {
+  <g class="gumdrop flavor-{joint % 5}" transform="translate({coordinates(spot)})" ...>
+    <circle class="halo" r="26"/>
+    <path class="jelly" d="M-17 10c0-36 34-36 34 0q0 6-17 6t-17-6z"/>
+    <path class="sugar" d="M-12 5q0-16 10-18M12 10l1-6"/>
+    if is_stuck {
+      <path class="drift" d="M-30 22q4-13 15-10q7-3 15 1q8-4 15-1q11-3 15 10z"/>
+    }
+    <text y="6" aria-hidden="true">{letter(joint)}</text>
+  </g>
+}
