@@ -69,3 +69,20 @@ fn center_of(spots: [Spot], corners: [Size], weights: [F64]) -> Spot {
   for at, corner in corners { total += spots[corner] * weights[at] }
   total / weights.sum()
 }
+
+pub fn Pose.gumdrop_near(self, spot: Spot, reach: F64) -> Size? {
+  nearest(@spots.map(gumdrop => (gumdrop - spot).length()), reach)
+}
+
+pub fn Pose.bar_near(self, bars: [Bar], spot: Spot, reach: F64) -> Bar? {
+  nearest(bars.map(bar => @distance_to(bar, spot)), reach).map(at => bars[at])
+}
+
+fn Pose.distance_to(self, bar: Bar, spot: Spot) -> F64 {
+  (offset, span) = (spot - @spots[bar.from], @spots[bar.to] - @spots[bar.from])
+  (offset - span * (offset.dot(span) / span.length_squared()).clamp(0.0, 1.0)).length()
+}
+
+fn nearest(distances: [F64], reach: F64) -> Size? {
+  distances.find_where(distance => distance <= reach and distances.all(other => distance <= other))
+}

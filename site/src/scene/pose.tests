@@ -18,3 +18,11 @@ test "a wall surrounds what's inside it at home" {
   expect spots.map(spot => leaning_square().surrounds([0, 1, 2, 3], spot))
     == [true, false, false, false]
 }
+
+test "the pointer finds the nearest gumdrop or bar where it's drawn, if that's within reach" {
+  pose = leaning_square()
+  expect pose.gumdrop_near(vec2(90.0, 0.0), 70.0) == 3
+  expect pose.gumdrop_near(vec2(90.0, 0.0), 30.0) is none
+  expect pose.bar_near([Bar(0, 1), Bar(2, 3)], vec2(100.0, 10.0), 20.0) == Bar(2, 3)
+  expect pose.bar_near([Bar(0, 1), Bar(2, 3)], vec2(20.0, 0.0), 20.0) is none
+}
