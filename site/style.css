@@ -18,4 +18,4 @@
   --mint: #6fe3b4;
 }
 
-body { background: var(--night); color: var(--cream) }
+html, body, .page { background: var(--night) }

@@ -15,6 +15,20 @@ h1 { margin: 0 auto 0 0; color: inherit; font-size: clamp(1.4rem, 5vw, 2rem); fo
 main { display: grid; grid-template-columns: minmax(0, 1fr) var(--card-width); gap: 1rem }
 .stage { position: relative; overflow: hidden; border-radius: 18px; background: #e4e3f7 }
 
+/* The advice is written in the snow at the foot of the picture. */
+#advice {
+  position: relative;
+  display: grid;
+  place-items: center;
+  min-height: 3rem;
+  margin: -7% 0 0;
+  padding: 0 0.75rem;
+  color: var(--dusk);
+  font: 700 clamp(1rem, 1.5vw, 1.2rem) / 1.2 var(--font-heading);
+  text-align: center;
+  pointer-events: none;
+}
+
 @media (max-width: 56rem) {
   .page { padding-inline: 0.5rem }
   main { grid-template-columns: minmax(0, 1fr); gap: 0.5rem }

@@ -1,5 +1,23 @@
 // The house that's being played, and the moves that change it.
 import ./rules/bracing { Bracing }
+import ./rules/frame { Bar }
 import ./rules/houses { houses }
+import ./words { News }
 
 pub var bracing = Bracing(houses[0])
+pub var news = News.quiet
+
+pub fn pipe(brace: Bar) {
+  @bracing.pipe(brace) catch refusal {
+    @news = :refused(brace, refusal)
+    return
+  }
+
+  @news = :quiet
+}
+
+pub fn nibble(brace: Bar) {
+  at = @bracing.braces.find(brace) else return
+  @bracing.nibble(at)
+  @news = :nibbled(brace)
+}

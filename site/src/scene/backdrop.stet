@@ -34,5 +34,5 @@ pub view Sky() {
 }
 
 pub view Snow() {
-  <path class="snow" d="M0 556q100-8 200 0t200 1t200-1t200 0v84h-800z"/>
+  <path class="snow" d="M0 551q100-7 200 0t200 0t200 0t200 0v90h-800z"/>
 }

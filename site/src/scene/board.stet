@@ -1,23 +1,112 @@
 // The picture of the house, on which the game is played.
 import ../game
+import ../rules/bracing { Refusal }
+import ../rules/frame { Bar }
 import ../rules/geometry { board_height, board_width }
+import ../rules/house { letter, name_of }
 import ./backdrop { Sky, Snow }
+import ./hand { Thing }
+import ./nozzle { Nozzle }
 import ./panels { Panels, Windows }
-import ./pose { Pose }
-import ./sweets { Gumdrop, Stick }
+import ./sweets { Brace, Gumdrop, Ring, Stick }
+import ./touch
+
+live house = game.bracing.house
+
+// What's wrong with the brace that's about to be piped.
+live objection: Refusal? = if touch.hand.planned() is some(brace) {
+  game.bracing.refusal(brace)
+} else {
+  none
+}
 
 pub view Board() {
-  house = game.bracing.house
-  pose = Pose.at_rest(house.joints)
+  live window_in_way: Size? = if @objection is some(:window_in_way(at)) { at } else { none }
 
-  <svg id="board" viewBox="0 0 {board_width} {board_height}" role="group" aria-label={house.name}>
+  <svg
+    id="board"
+    viewBox="0 0 {board_width} {board_height}"
+    role="group"
+    aria-label={@house.name}
+    class.pointing={touch.hand.over != :nothing}
+    on.pointerdown={touch.press(event)}
+    on.pointermove={touch.follow(event)}
+    on.pointerup={touch.release(event)}
+    on.pointerleave={touch.leave()}
+    on.pointercancel={touch.cancel()}
+  >
     <Sky/>
-    <Panels house={house} pose={pose}/>
-    <Windows house={house} pose={pose}/>
+    <Panels house={@house} pose={touch.pose}/>
+    <Windows house={@house} pose={touch.pose} in_way={@window_in_way}/>
     <Snow/>
-    for at, stick in house.sticks key at { <Stick bar={stick} pose={pose}/> }
-    for at, joint in house.joints key at {
-      <Gumdrop joint={at} spot={pose.spots[at]} is_stuck={joint.is_stuck}/>
-    }
+    for stick in @house.sticks key name_of(stick) { <Stick bar={stick} pose={touch.pose}/> }
+    <Braces/>
+    <Gumdrops/>
+    <Piping/>
   </svg>
+}
+
+view Braces() {
+  for brace in game.bracing.braces key name_of(brace) {
+    <Control thing={:brace(brace)} label="Nibble brace {name_of(brace)}">
+      <Brace
+        bar={brace}
+        pose={touch.pose}
+        is_pointed_at={touch.hand.over == :brace(brace)}
+        is_in_way={@objection == :icing_in_way(brace)}
+      />
+    </Control>
+  }
+}
+
+view Gumdrops() {
+  for at, joint in @house.joints key at {
+    is_anchor = touch.hand.anchor == at
+    <Control thing={:gumdrop(at)} label="Gumdrop {letter(at)}" is_pressed={is_anchor}>
+      <Gumdrop
+        joint={at}
+        spot={touch.pose.spots[at]}
+        is_stuck={joint.is_stuck}
+        ring={ring_for(at)}
+      />
+    </Control>
+  }
+}
+
+fn ring_for(joint: Size) -> Ring {
+  anchor = touch.hand.anchor
+    else return if touch.hand.over == :gumdrop(joint) { :chosen } else { :bare }
+  if joint == anchor { return :chosen }
+  if @objection == :gumdrop_in_way(joint) { return :blocking }
+  if game.bracing.refusal(Bar(anchor, joint)) is none { :reachable } else { :bare }
+}
+
+view Piping() {
+  anchor = touch.hand.anchor else return
+  start = touch.pose.spots[anchor]
+  end = if touch.hand.over is :gumdrop(joint) {
+    touch.pose.spots[joint]
+  } else {
+    touch.tip else start
+  }
+
+  cost = touch.hand.planned().map(brace => @house.cost(brace))
+
+  <Nozzle start={start} end={end} cost={cost} is_refused={@objection is not none}/>
+}
+
+// The board follows the pointer itself, so this is for the keyboard, and for a screen reader, whose
+// clicks have no count.
+view Control(thing: Thing, label: Str, is_pressed: Bool? = none, children: view()) {
+  <g
+    role="button"
+    tabindex="0"
+    aria-label={label}
+    aria-pressed={is_pressed}
+    on.keydown.enter={if not event.repeat { touch.tap(thing) }}
+    on.keydown.space.prevent={if not event.repeat { touch.tap(thing) }}
+    on.click={if event.click_count == 0 { touch.tap(thing) }}
+  >
+    children()
+  </g>
 }

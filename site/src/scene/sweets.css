@@ -4,13 +4,24 @@ polyline { fill: none; stroke-linecap: round }
 .crumb { stroke: var(--biscuit); stroke-width: 12 }
 .holes { stroke: rgb(70 36 15 / 0.35); stroke-width: 3; stroke-dasharray: 0 16 }
 
+.brace { stroke: white }
+.shade { stroke: rgb(21 18 46 / 0.35); stroke-width: 13 }
+.ribbon { stroke-width: 6 }
+.beads { stroke-width: 11; stroke-dasharray: 0 9.5 }
+.pointed-at { opacity: 0.65 }
+.in-way { stroke: #ff7686 }
+
 .flavor-0 { --flavor: #ff6b7d }
 .flavor-1 { --flavor: #7fd65c }
 .flavor-2 { --flavor: #ffd23f }
 .flavor-3 { --flavor: #c993ff }
 .flavor-4 { --flavor: #ff9d47 }
 
-.halo { fill: transparent }
+.ring { fill: transparent; stroke-width: 3 }
+.chosen { fill: rgb(255 255 255 / 0.35); stroke: white }
+.reachable { fill: rgb(21 18 46 / 0.45); stroke: white; stroke-dasharray: 5 5.2 }
+.blocking { fill: var(--cherry); stroke: white }
+
 .jelly { fill: var(--flavor); stroke: var(--cocoa); stroke-width: 2.5 }
 .sugar { fill: none; stroke: white; stroke-width: 2.2; stroke-dasharray: 0 5; stroke-linecap: round }
 .drift { fill: white }

@@ -13,9 +13,26 @@ pub view Stick(bar: Bar, pose: Pose) {
   </g>
 }
 
-pub view Gumdrop(joint: Size, spot: Spot, is_stuck: Bool, ...g) {
-  <g class="gumdrop flavor-{joint % 5}" transform="translate({coordinates(spot)})" ...>
-    <circle class="halo" r="26"/>
+pub view Brace(bar: Bar, pose: Pose, is_pointed_at: Bool, is_in_way: Bool) {
+  line = pose.line(bar)
+
+  <g
+    class="brace"
+    class.pointed-at={is_pointed_at}
+    class.in-way={is_in_way}
+    data-bar={name_of(bar)}
+  >
+    <polyline class="shade" points={line}/>
+    <polyline class="ribbon" points={line}/>
+    <polyline class="beads" points={line}/>
+  </g>
+}
+
+pub type Ring = bare | chosen | reachable | blocking
+
+pub view Gumdrop(joint: Size, spot: Spot, is_stuck: Bool, ring: Ring) {
+  <g class="gumdrop flavor-{joint % 5}" transform="translate({coordinates(spot)})">
+    <circle class="ring {ring.name}" r="26"/>
     <path class="jelly" d="M-17 10c0-36 34-36 34 0q0 6-17 6t-17-6z"/>
     <path class="sugar" d="M-12 5q0-16 10-18M12 10l1-6"/>
     if is_stuck {

@@ -1,0 +1,26 @@
+.recipe {
+  display: flex;
+  flex-direction: column;
+  gap: 0.85rem;
+  padding: 1.6rem 1.25rem 1.1rem;
+  border-radius: 18px;
+  color: var(--cocoa);
+  background:
+    repeating-linear-gradient(120deg, var(--cherry) 0 14px, white 14px 28px) top / 100% 10px no-repeat,
+    var(--cream);
+}
+
+h2 { margin: 0 0 0.2rem; color: inherit; font-size: 1.65rem; line-height: 1.15 }
+p { margin: 0; color: #6f4a30; font-size: 0.875rem; line-height: 1.4 }
+
+.figures { display: grid; grid-template-columns: 1fr 1fr; gap: 0.5rem }
+.figure { display: grid; gap: 0.4rem; padding: 0.6rem 0.75rem 0.75rem; border-radius: var(--radius); background: #f7e5c6 }
+.figure b { display: block; color: var(--cocoa); font: 700 2.3rem / 1 var(--font-heading); font-variant-numeric: lining-nums }
+.done { background: #c9f2de }
+
+.pips { display: flex; gap: 3px; height: 12px }
+.pips span { flex: 1; border-radius: 6px; background: #2fae7c; transition: background 0.3s }
+.pips .free { background: var(--cherry) }
+
+.bag { height: 12px; padding: 2px; border-radius: 6px; background: var(--gingerbread) }
+.bag span { display: block; height: 100%; border-radius: 4px; background: white; transition: width 0.3s }

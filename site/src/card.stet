@@ -1,0 +1,37 @@
+// The recipe card beside the house, with its figures and its buttons.
+import ./game
+
+pub view Card() {
+  <section class="recipe" aria-label="Recipe card">
+    <hgroup>
+      <h2>{game.bracing.house.name}</h2>
+      <p>{game.bracing.house.story}</p>
+    </hgroup>
+    <div class="figures">
+      <Motions/>
+      <Bag/>
+    </div>
+  </section>
+}
+
+view Motions() {
+  free = game.bracing.free_motions()
+
+  <div class="figure" class.done={free == 0}>
+    <p id="motions">
+      <b>{free}</b> if free == 1 { " free motion" } else { " free motions" }
+    </p>
+    <div class="pips">
+      for pip in 0..game.bracing.fewest_braces() { <span class.free={pip < free}></span> }
+    </div>
+  </div>
+}
+
+view Bag() {
+  left = game.bracing.icing_left()
+
+  <div class="figure">
+    <p id="bag"><b>{left}</b>" cm of icing left"</p>
+    <div class="bag"><span style.width="{100 * left / game.bracing.house.bag}%"></span></div>
+  </div>
+}

@@ -1,0 +1,26 @@
+// Steps and questions that the page tests share.
+import test_tabs { BrowserTab, css }
+
+// Pipes braces such as "AD CF", with the keyboard.
+pub fn pipe(tab: BrowserTab, braces: Str) {
+  for letter in braces.replace(" ", "").chars { tab.press_in("Gumdrop {letter}", "enter") }
+}
+
+pub fn point(tab: BrowserTab, x: F64, y: F64) { tab.point_at(css("#board"), x, y) }
+
+pub fn click_at(tab: BrowserTab, x: F64, y: F64) {
+  point(tab, x, y)
+  tab.pointer_down()
+  tab.pointer_up()
+}
+
+pub fn text_of(tab: BrowserTab, selector: Str) -> Text { tab.texts(css(selector)).join(" | ") }
+
+pub fn advice(tab: BrowserTab) -> Text { text_of(tab, "#advice") }
+
+pub fn figures(tab: BrowserTab) -> Text { text_of(tab, "#motions, #bag") }
+
+// Where a stick or a brace is drawn, as in "10.0,20.0 30.0,40.0".
+pub fn line_of(tab: BrowserTab, bar: Str) -> Text? {
+  tab.attribute(css("[data-bar={bar}] > :first-child"), "points")
+}

@@ -1,0 +1,79 @@
+// Follows the pointer and the keys on the board, and makes the moves that they add up to.
+import vectors { vec2 }
+import ../game
+import ../rules/geometry { board_width }
+import ./hand { Hand, Thing }
+import ./pose { Pose, Spot }
+
+// A gumdrop wins over the braces that meet at it, and is easy to hit where there are none.
+const gumdrop_core = 28.0
+const brace_reach = 20.0
+const gumdrop_reach = 48.0
+
+pub var hand = Hand()
+
+// Where the pointer is, if it's on the board.
+pub var tip: Spot? = none
+
+// Only the pointer that went down last is followed, so a second finger calls off the first's brace.
+var pointer: Int? = none
+
+pub live pose = Pose.at_rest(game.bracing.house.joints)
+
+pub fn press(event: PointerEvent) {
+  if event.button != 0 or @pointer is not none { cancel() }
+  if event.button != 0 { return }
+  @pointer = event.id
+  @tip = spot_at(event)
+  @hand.press(thing_at(spot_at(event)))
+}
+
+pub fn follow(event: PointerEvent) {
+  if @pointer is some(id) and id != event.id { return }
+  @tip = spot_at(event)
+  @hand.move_to(thing_at(spot_at(event)))
+}
+
+pub fn release(event: PointerEvent) {
+  if @pointer != event.id { return }
+  @pointer = none
+  finish()
+}
+
+pub fn leave() {
+  if @pointer is not none { return }
+  @tip = none
+  @hand.move_to(:nothing)
+}
+
+pub fn cancel() {
+  @pointer = none
+  @hand = Hand()
+}
+
+// A tap that's made by the keyboard or by a screen reader.
+pub fn tap(thing: Thing) {
+  @tip = none
+  @hand.press(thing)
+  finish()
+}
+
+fn finish() {
+  move = @hand.release() else return
+  match move {
+    :pipe(brace) => game.pipe(brace)
+    :nibble(brace) => game.nibble(brace)
+  }
+}
+
+fn spot_at(event: PointerEvent) -> Spot { vec2(event.x, event.y) * F64(board_width) / event.width }
+
+fn thing_at(spot: Spot) -> Thing {
+  if @pose.gumdrop_near(spot, gumdrop_core) is some(joint) { return :gumdrop(joint) }
+  if @hand.anchor is none
+      and @pose.bar_near(game.bracing.braces, spot, brace_reach) is some(brace) {
+    return :brace(brace)
+  }
+
+  if @pose.gumdrop_near(spot, gumdrop_reach) is some(joint) { :gumdrop(joint) } else { :nothing }
+}

@@ -1,0 +1,44 @@
+// What the line under the house says.
+import ./rules/bracing { Bracing, Refusal }
+import ./rules/frame { Bar }
+import ./rules/house { Shape, letter, name_of }
+
+// The last thing that happened, if it's worth a mention.
+pub type News = quiet | refused(Bar, Refusal) | nibbled(Bar)
+
+pub fn about(news: News, bracing: Bracing) -> Text {
+  match news {
+    :refused(brace, refusal) => why_not(brace, refusal, bracing)
+    :nibbled(brace) => "Yum. That's {bracing.house.cost(brace)} cm back in the bag."
+    :quiet => while_held(bracing)
+  }
+}
+
+pub fn about_planned(brace: Bar, bracing: Bracing) -> Text {
+  if bracing.refusal(brace) is some(refusal) { return why_not(brace, refusal, bracing) }
+  "Brace {name_of(brace)} takes {bracing.house.cost(brace)} cm of icing."
+}
+
+fn while_held(bracing: Bracing) -> Text {
+  if bracing.passes() { return "Nothing can move now. Let go!" }
+  if bracing.braces.is_empty() { return "Drag from one gumdrop to another to pipe a brace." }
+  "{bracing.free_motions().with_noun("motion", "motions")} left to stop. Tap a brace to nibble it off."
+}
+
+fn why_not(brace: Bar, refusal: Refusal, bracing: Bracing) -> Text {
+  match refusal {
+    :one_gumdrop => "A brace needs two gumdrops."
+    :on_a_stick => "There's already a stick there."
+    :already_piped => "You've already piped that one."
+    :window_in_way(at) => "Icing can't cover a {noun_for(bracing.house.windows[at].shape)}."
+    :gumdrop_in_way(joint) => "Gumdrop {letter(joint)} is in the way."
+    :icing_in_way(other) => "That would cross brace {name_of(other)}."
+    :bag_too_low =>
+      "That takes {bracing.house.cost(brace)} cm, and the bag has {bracing.icing_left()} cm left."
+  }
+}
+
+table noun_for(shape: Shape) -> Str {
+  :door => "door"
+  else  => "window"
+}
