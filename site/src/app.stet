@@ -1,7 +1,9 @@
+import widgets/tooltips
 import ./card { Card }
 import ./game
 import ./scene/board { Board }
 import ./scene/touch
+import ./village { Village }
 import ./words
 
 view Page() {
@@ -16,6 +18,8 @@ view Page() {
       </div>
       <Card/>
     </main>
+    <Village/>
+    <tooltips.Tooltips/>
   </div>
 }
 

@@ -1,5 +1,6 @@
 import test_tabs { css, open_tab }
 import ./playing { advice, click_at, figures, line_of, pipe, point, text_of }
+import ./rules/houses { houses }
 
 with test_tabs
 
@@ -67,4 +68,33 @@ test "a finger pipes a brace, unless its touch is interrupted" {
   tab.finger_move(css("#board"), 574.0, 328.0)
   if is_interrupted { tab.cancel_touch() } else { tab.finger_up() }
   expect tab.count(css(".brace")) == Int(not is_interrupted) and tab.count(css(".nozzle")) == 0
+}
+
+test "every house in the village opens" {
+  tab = open_tab("/")
+  for house in houses {
+    tab.click(house.name)
+    expect text_of(tab, "h2") == house.name
+    expect tab.attribute(css("nav [aria-current=true]"), "aria-label") == house.name
+    expect tab.count(css(".stick")) == house.sticks.size
+    expect tab.count(css(".window")) == house.windows.size
+  }
+}
+
+test "a brace that's begun in one house isn't carried to the next" {
+  tab = open_tab("/")
+  tab.click("Nutcracker Hall")
+  pipe(tab, "T")
+  expect tab.count(css(".nozzle")) == 1
+  tab.click("Reindeer Barn")
+  expect tab.count(css(".nozzle")) == 0
+}
+
+test "a brace can't run over a gumdrop, or take more than the bag has" {
+  tab = open_tab("/")
+  tab.click("Baker's Cottage")
+  pipe(tab, "DF")
+  expect advice(tab) == "Gumdrop E is in the way."
+  pipe(tab, "CE BC FG")
+  expect advice(tab) == "That takes 45 cm, and the bag has 31 cm left."
 }

@@ -4,8 +4,16 @@ import ./rules/frame { Bar }
 import ./rules/houses { houses }
 import ./words { News }
 
+// The house's place in the village.
+pub var number: Size = 0
 pub var bracing = Bracing(houses[0])
 pub var news = News.quiet
+
+pub fn open(chosen: Size) {
+  @number = chosen
+  @bracing = Bracing(houses[chosen])
+  @news = :quiet
+}
 
 pub fn pipe(brace: Bar) {
   @bracing.pipe(brace) catch refusal {

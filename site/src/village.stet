@@ -1,0 +1,40 @@
+// The row of houses to choose from.
+import ./commands
+import ./game
+import ./rules/house { House }
+import ./rules/houses { houses }
+import ./scene/pose { Pose }
+
+pub view Village() {
+  <nav aria-label="Houses">
+    for number, house in houses key number {
+      <button
+        class="plain"
+        aria-label={house.name}
+        aria-current={number == game.number}
+        data-tip={house.name}
+        on.click={commands.open(number)}
+      >
+        <Miniature house={house}/>
+      </button>
+    }
+  </nav>
+}
+
+view Miniature(house: House) {
+  pose = Pose.at_rest(house.joints)
+
+  <svg viewBox="30 30 740 550" aria-hidden="true">
+    for at, panel in house.panels key at {
+      <polygon class="{panel.finish.name}" points={pose.outline(panel.corners)}/>
+    }
+    for at, window in house.windows key at {
+      <ellipse
+        cx={window.center.x}
+        cy={window.center.y}
+        rx={window.half_width}
+        ry={window.half_height}
+      />
+    }
+  </svg>
+}
