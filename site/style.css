@@ -19,3 +19,12 @@
 }
 
 html, body, .page { background: var(--night) }
+
+[data-tint="mint"] { --tint: var(--mint) }
+[data-tint="rose"] { --tint: #ff9ccb }
+[data-tint="sky"] { --tint: #7cc8ff }
+[data-tint="lemon"] { --tint: #fff066 }
+[data-tint="lilac"] { --tint: #cfa8ff }
+[data-tint="berry"] { --tint: #ea5fe0 }
+[data-tint="indigo"] { --tint: #7482ff }
+[data-tint="lime"] { --tint: #b4d92e }

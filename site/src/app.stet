@@ -26,5 +26,5 @@ view Page() {
 fn what_to_say() -> Text {
   if touch.hand.planned() is some(brace) { return words.about_planned(brace, game.bracing) }
   if touch.hand.anchor is not none { return "Finish the brace on any gumdrop that has a ring." }
-  words.about(game.news, game.bracing)
+  words.about(game.news, game.bracing, game.wasted)
 }

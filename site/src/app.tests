@@ -1,6 +1,7 @@
 import test_tabs { css, open_tab }
-import ./playing { advice, click_at, figures, line_of, pipe, point, text_of }
+import ./playing { advice, bars_with, click_at, figures, line_of, pipe, point, text_of }
 import ./rules/houses { houses }
+import ./scene/tints { Tint }
 
 with test_tabs
 
@@ -97,4 +98,37 @@ test "a brace can't run over a gumdrop, or take more than the bag has" {
   expect advice(tab) == "Gumdrop E is in the way."
   pipe(tab, "CE BC FG")
   expect advice(tab) == "That takes 45 cm, and the bag has 31 cm left."
+}
+
+test "a braced roof is tinted as one piece, and turns mint when the walls are braced too" {
+  tab = open_tab("/")
+  sticks = "AC BD CD CE DF EF"
+  expect bars_with(tab, "[data-tint=bare]", sticks) == sticks
+  pipe(tab, "CF")
+  expect bars_with(tab, "[data-tint=sky]", sticks) == "CD CE DF EF"
+  expect tab.count(css(".glaze[data-tint=sky]")) == 1
+  pipe(tab, "AD")
+  expect bars_with(tab, "[data-tint=mint]", sticks) == sticks
+}
+
+test "the mill's cap and its three sails each have a tint of their own" {
+  tab = open_tab("/")
+  tab.click("Sugar Mill")
+  sticks = "AC BD CD CE DE EF EG FG EH EI HI EJ EK JK"
+  groups = Tint.all.map(tint => bars_with(tab, "[data-tint={tint.name}]", sticks))
+  expect groups.filter(group => group != "").sorted()
+    == ["AC BD", "CD CE DE", "EF EG FG", "EH EI HI", "EJ EK JK"]
+}
+
+test "two braces that hold one roof are both marked, until either is nibbled" {
+  tab = open_tab("/")
+  tab.click("Peppermint Row")
+  pipe(tab, "MN CH OP")
+  expect text_of(tab, "#motions") == "1 free motion"
+  expect bars_with(tab, ".wasted", "MN CH OP") == "MN OP"
+  expect advice(tab) == "You can do without any one of the 2 red braces. Tap one to nibble it."
+  tab.press_in("Nibble wasted brace MN", "enter")
+  expect text_of(tab, "#motions") == "1 free motion" and tab.count(css(".wasted")) == 0
+  pipe(tab, "CD")
+  expect advice(tab) == "Brace CD stops nothing. Tap it to nibble it off."
 }

@@ -10,7 +10,7 @@
     var(--cream);
 }
 
-h2 { margin: 0 0 0.2rem; color: inherit; font-size: 1.65rem; line-height: 1.15 }
+h2 { margin: 0 0 0.2rem; color: inherit; font-family: var(--font-heading); font-size: 1.75rem; line-height: 1.15 }
 p { margin: 0; color: #6f4a30; font-size: 0.875rem; line-height: 1.4 }
 
 .figures { display: grid; grid-template-columns: 1fr 1fr; gap: 0.5rem }
@@ -24,3 +24,11 @@ p { margin: 0; color: #6f4a30; font-size: 0.875rem; line-height: 1.4 }
 
 .bag { height: 12px; padding: 2px; border-radius: 6px; background: var(--gingerbread) }
 .bag span { display: block; height: 100%; border-radius: 4px; background: white; transition: width 0.3s }
+
+ul { margin: 0; padding: 0; list-style: none }
+li { display: flex; align-items: center; gap: 0.5rem; margin: 0 }
+
+.key { display: grid; grid-template-columns: 1fr 1fr; gap: 0.15rem 0.5rem; font-size: 0.8rem; white-space: nowrap }
+.key i { flex: none; width: 24px; height: 11px; border: 2px solid var(--cocoa); border-radius: 6px; background: var(--tint, var(--biscuit)) }
+.key .pastels { background: linear-gradient(90deg, #ff9ccb 33%, #7cc8ff 33% 67%, #fff066 67%) }
+.key .spare { border-color: var(--cherry); background: white }

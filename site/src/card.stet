@@ -11,6 +11,7 @@ pub view Card() {
       <Motions/>
       <Bag/>
     </div>
+    <Key/>
   </section>
 }
 
@@ -34,4 +35,13 @@ view Bag() {
     <p id="bag"><b>{left}</b>" cm of icing left"</p>
     <div class="bag"><span style.width="{100 * left / game.bracing.house.bag}%"></span></div>
   </div>
+}
+
+view Key() {
+  <ul class="key" aria-label="What the colors mean">
+    <li><i></i>"Floppy"</li>
+    <li><i class="pastels"></i>"Rigid, but moves"</li>
+    <li><i data-tint="mint"></i>"Set firm"</li>
+    <li><i class="spare"></i>"Wasted icing"</li>
+  </ul>
 }

@@ -1,6 +1,7 @@
 // The house that's being played, and the moves that change it.
 import ./rules/bracing { Bracing }
 import ./rules/frame { Bar }
+import ./rules/groups { rigid_groups }
 import ./rules/houses { houses }
 import ./words { News }
 
@@ -8,6 +9,9 @@ import ./words { News }
 pub var number: Size = 0
 pub var bracing = Bracing(houses[0])
 pub var news = News.quiet
+
+pub live groups = rigid_groups(@bracing.freedom)
+pub live wasted = @bracing.wasted()
 
 pub fn open(chosen: Size) {
   @number = chosen

@@ -24,3 +24,8 @@ pub fn figures(tab: BrowserTab) -> Text { text_of(tab, "#motions, #bag") }
 pub fn line_of(tab: BrowserTab, bar: Str) -> Text? {
   tab.attribute(css("[data-bar={bar}] > :first-child"), "points")
 }
+
+// Those of the named bars that are drawn to match a selector.
+pub fn bars_with(tab: BrowserTab, selector: Str, bars: Str) -> Text {
+  bars.words().list().filter(bar => tab.count(css("[data-bar={bar}]{selector}")) == 1).join(" ")
+}

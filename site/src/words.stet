@@ -6,10 +6,11 @@ import ./rules/house { Shape, letter, name_of }
 // The last thing that happened, if it's worth a mention.
 pub type News = quiet | refused(Bar, Refusal) | nibbled(Bar)
 
-pub fn about(news: News, bracing: Bracing) -> Text {
+pub fn about(news: News, bracing: Bracing, wasted: [Bar]) -> Text {
   match news {
     :refused(brace, refusal) => why_not(brace, refusal, bracing)
     :nibbled(brace) => "Yum. That's {bracing.house.cost(brace)} cm back in the bag."
+    :quiet if not wasted.is_empty() => about_wasted(wasted)
     :quiet => while_held(bracing)
   }
 }
@@ -17,6 +18,15 @@ pub fn about(news: News, bracing: Bracing) -> Text {
 pub fn about_planned(brace: Bar, bracing: Bracing) -> Text {
   if bracing.refusal(brace) is some(refusal) { return why_not(brace, refusal, bracing) }
   "Brace {name_of(brace)} takes {bracing.house.cost(brace)} cm of icing."
+}
+
+// Braces that do one job are each wasted, but only while the others are there.
+fn about_wasted(wasted: [Bar]) -> Text {
+  if wasted is [only] {
+    return "Brace {name_of(only)} stops nothing. Tap it to nibble it off."
+  }
+
+  "You can do without any one of the {wasted.size} red braces. Tap one to nibble it."
 }
 
 fn while_held(bracing: Bracing) -> Text {

@@ -9,9 +9,11 @@ import ./hand { Thing }
 import ./nozzle { Nozzle }
 import ./panels { Panels, Windows }
 import ./sweets { Brace, Gumdrop, Ring, Stick }
+import ./tints { Tints }
 import ./touch
 
 live house = game.bracing.house
+live tints = Tints(game.groups)
 
 // What's wrong with the brace that's about to be piped.
 live objection: Refusal? = if touch.hand.planned() is some(brace) {
@@ -36,10 +38,12 @@ pub view Board() {
     on.pointercancel={touch.cancel()}
   >
     <Sky/>
-    <Panels house={@house} pose={touch.pose}/>
+    <Panels house={@house} pose={touch.pose} tints={@tints}/>
     <Windows house={@house} pose={touch.pose} in_way={@window_in_way}/>
     <Snow/>
-    for stick in @house.sticks key name_of(stick) { <Stick bar={stick} pose={touch.pose}/> }
+    for stick in @house.sticks key name_of(stick) {
+      <Stick bar={stick} pose={touch.pose} tint={@tints.of_bar(stick)}/>
+    }
     <Braces/>
     <Gumdrops/>
     <Piping/>
@@ -48,10 +52,13 @@ pub view Board() {
 
 view Braces() {
   for brace in game.bracing.braces key name_of(brace) {
-    <Control thing={:brace(brace)} label="Nibble brace {name_of(brace)}">
+    is_wasted = game.wasted.has(brace)
+    kind = if is_wasted { "wasted brace" } else { "brace" }
+    <Control thing={:brace(brace)} label="Nibble {kind} {name_of(brace)}">
       <Brace
         bar={brace}
         pose={touch.pose}
+        is_wasted={is_wasted}
         is_pointed_at={touch.hand.over == :brace(brace)}
         is_in_way={@objection == :icing_in_way(brace)}
       />

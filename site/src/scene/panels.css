@@ -1,6 +1,7 @@
 .wall { fill: var(--gingerbread) }
 .roof { fill: var(--shingle) }
 .fir { fill: var(--fir) }
+.glaze { fill: var(--tint, transparent); opacity: 0.1; transition: fill 0.4s }
 .scallop { fill: none; stroke: rgb(0 0 0 / 0.17); stroke-width: 2 }
 .prick { fill: rgb(0 0 0 / 0.14) }
 

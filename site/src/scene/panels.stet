@@ -1,8 +1,9 @@
 // The walls, roofs and windows, which go wherever the gumdrops take them.
 import ../rules/house { House, Opening }
 import ./pose { Pose, Warp, spot_of }
+import ./tints { Tints }
 
-pub view Panels(house: House, pose: Pose) {
+pub view Panels(house: House, pose: Pose, tints: Tints) {
   <defs>
     <pattern id="scallops" width="36" height="40" patternUnits="userSpaceOnUse">
       <path class="scallop" d="M0 0a18 18 0 0 0 36 0M-18 20a18 18 0 0 0 36 0a18 18 0 0 0 36 0"/>
@@ -20,6 +21,7 @@ pub view Panels(house: House, pose: Pose) {
     } else {
       <polygon fill="url(#scallops)" points={outline}/>
     }
+    <polygon class="glaze" data-tint={tints.of_panel(panel.corners).name} points={outline}/>
   }
 }
 

@@ -1,7 +1,7 @@
 polyline { fill: none; stroke-linecap: round }
 
 .crust { stroke: var(--cocoa); stroke-width: 17 }
-.crumb { stroke: var(--biscuit); stroke-width: 12 }
+.crumb { stroke: var(--tint, var(--biscuit)); stroke-width: 12; transition: stroke 0.4s }
 .holes { stroke: rgb(70 36 15 / 0.35); stroke-width: 3; stroke-dasharray: 0 16 }
 
 .brace { stroke: white }
@@ -9,6 +9,9 @@ polyline { fill: none; stroke-linecap: round }
 .ribbon { stroke-width: 6 }
 .beads { stroke-width: 11; stroke-dasharray: 0 9.5 }
 .pointed-at { opacity: 0.65 }
+.wasted .shade { stroke: var(--cherry); stroke-width: 19 }
+.tag { stroke: none }
+.tag rect { fill: var(--cream); stroke: var(--cherry); stroke-width: 3 }
 .in-way { stroke: #ff7686 }
 
 .flavor-0 { --flavor: #ff6b7d }
@@ -26,3 +29,11 @@ polyline { fill: none; stroke-linecap: round }
 .sugar { fill: none; stroke: white; stroke-width: 2.2; stroke-dasharray: 0 5; stroke-linecap: round }
 .drift { fill: white }
 text { fill: var(--cocoa); font-size: 14px; font-weight: 700; text-anchor: middle }
+
+@media (prefers-reduced-motion: no-preference) {
+  .wasted .shade { animation: tempt 0.9s ease-in-out infinite alternate }
+}
+
+@keyframes tempt {
+  to { stroke-width: 25; opacity: 0.6 }
+}

@@ -2,22 +2,24 @@
 import ../rules/frame { Bar }
 import ../rules/house { letter, name_of }
 import ./pose { Pose, Spot, coordinates }
+import ./tints { Tint }
 
-pub view Stick(bar: Bar, pose: Pose) {
+pub view Stick(bar: Bar, pose: Pose, tint: Tint) {
   line = pose.line(bar)
 
-  <g class="stick" data-bar={name_of(bar)}>
+  <g class="stick" data-tint={tint.name} data-bar={name_of(bar)}>
     <polyline class="crust" points={line}/>
     <polyline class="crumb" points={line}/>
     <polyline class="holes" points={line}/>
   </g>
 }
 
-pub view Brace(bar: Bar, pose: Pose, is_pointed_at: Bool, is_in_way: Bool) {
+pub view Brace(bar: Bar, pose: Pose, is_wasted: Bool, is_pointed_at: Bool, is_in_way: Bool) {
   line = pose.line(bar)
 
   <g
     class="brace"
+    class.wasted={is_wasted}
     class.pointed-at={is_pointed_at}
     class.in-way={is_in_way}
     data-bar={name_of(bar)}
@@ -25,6 +27,12 @@ pub view Brace(bar: Bar, pose: Pose, is_pointed_at: Bool, is_in_way: Bool) {
     <polyline class="shade" points={line}/>
     <polyline class="ribbon" points={line}/>
     <polyline class="beads" points={line}/>
+    if is_wasted {
+      <g class="tag" transform="translate({coordinates(pose.middle(bar))})">
+        <rect x="-31" y="-12" width="62" height="24" rx="12"/>
+        <text y="5">"eat me"</text>
+      </g>
+    }
   </g>
 }
 

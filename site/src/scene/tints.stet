@@ -1,0 +1,40 @@
+// Gives each rigid group a color.
+import ../rules/frame { Bar }
+import ../rules/groups { Group }
+
+// Mint is kept for the group that's set.
+pub type Tint = bare | mint | rose | sky | lemon | lilac | berry | indigo | lime
+
+const moving_tints: List<Tint> = [:rose, :sky, :lemon, :lilac, :berry, :indigo, :lime]
+
+pub type Tints { groups: List<(Group, Tint)> }
+
+// A group's first bar picks its color, so it tends to keep that as other groups come and go.
+pub fn Tints.new(groups: [Group]) -> Tints {
+  var tinted = List<(Group, Tint)>()
+  for group in groups {
+    first = (group.bars[0].from + group.bars[0].to) % 4
+    choices = moving_tints[first..] + moving_tints[..first]
+    unused = choices.first_where(choice => tinted.all(((_, used)) => used != choice))
+    tinted.push((group, if group.is_set { :mint } else { unused else choices[0] }))
+  }
+
+  Tints { groups: tinted }
+}
+
+pub fn Tints.of_bar(self, bar: Bar) -> Tint {
+  for (group, tint) in @groups {
+    if group.bars.has(bar) { return tint }
+  }
+
+  :bare
+}
+
+// A panel is tinted once all of its corners belong to one group.
+pub fn Tints.of_panel(self, corners: [Size]) -> Tint {
+  for (group, tint) in @groups {
+    if corners.all(corner => group.bars.any(bar => bar.ends_at(corner))) { return tint }
+  }
+
+  :bare
+}
