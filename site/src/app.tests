@@ -1,4 +1,4 @@
-import test_tabs { css, open_tab }
+import test_tabs { css, open_tab, wait }
 import ./playing { advice, bars_with, click_at, figures, line_of, pipe, point, text_of }
 import ./rules/houses { houses }
 import ./scene/tints { Tint }
@@ -131,4 +131,58 @@ test "two braces that hold one roof are both marked, until either is nibbled" {
   expect text_of(tab, "#motions") == "1 free motion" and tab.count(css(".wasted")) == 0
   pipe(tab, "CD")
   expect advice(tab) == "Brace CD stops nothing. Tap it to nibble it off."
+}
+
+test "letting go sags the loose roof but not the braced walls, until the house is held again" {
+  tab = open_tab("/")
+  (eaves, ridge) = ("227.0,342.0 574.0,328.0", "309.0,165.0 487.0,173.0")
+  pipe(tab, "AD")
+  tab.click("Let go")
+  wait(3s)
+  expect advice(tab) == "It sags, with 1 motion still free. Tug a gumdrop to feel the wobble."
+  expect line_of(tab, "CD") == eaves and line_of(tab, "EF") != ridge
+  expect tab.count(css(".window.lit")) == 0
+  tab.click("Keep piping")
+  wait(3s)
+  expect line_of(tab, "EF") == ridge
+}
+
+test "a house that stands lights up, and sags if a brace is then nibbled" {
+  tab = open_tab("/")
+  ridge = "309.0,165.0 487.0,173.0"
+  pipe(tab, "AD CF")
+  expect advice(tab) == "Nothing can move now. Let go!"
+  tab.click("Let go")
+  wait(2s)
+  expect line_of(tab, "EF") == ridge and tab.count(css(".window.lit")) == 4
+  tab.press_in("Nibble brace CF", "enter")
+  wait(3s)
+  expect line_of(tab, "EF") != ridge and tab.count(css(".window.lit")) == 0
+}
+
+test "after letting go, a drag tugs the house either way, and pipes nothing" {
+  tab = open_tab("/")
+  pipe(tab, "AD")
+  wait(3s)
+  at_home = tab.bounding_box("Gumdrop E").x
+  tab.click("Let go")
+  point(tab, 309.0, 165.0)
+  tab.pointer_down()
+  point(tab, 200.0, 150.0)
+  wait(1s)
+  expect tab.bounding_box("Gumdrop E").x < at_home - 20.0
+  point(tab, 574.0, 328.0)
+  wait(1s)
+  expect tab.bounding_box("Gumdrop E").x > at_home + 20.0
+  tab.pointer_up()
+  expect tab.count(css(".brace")) == 1
+}
+
+test "a house slips as it's opened, unless someone has asked for less motion" {
+  tab = open_tab("/")
+  is_reduced = each(false, true)
+  tab.set_reduced_motion(is_reduced)
+  tab.click("Baker's Cottage")
+  wait(1s)
+  expect (line_of(tab, "GH") == "264.0,180.0 552.0,181.0") == is_reduced
 }

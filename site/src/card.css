@@ -32,3 +32,15 @@ li { display: flex; align-items: center; gap: 0.5rem; margin: 0 }
 .key i { flex: none; width: 24px; height: 11px; border: 2px solid var(--cocoa); border-radius: 6px; background: var(--tint, var(--biscuit)) }
 .key .pastels { background: linear-gradient(90deg, #ff9ccb 33%, #7cc8ff 33% 67%, #fff066 67%) }
 .key .spare { border-color: var(--cherry); background: white }
+
+.buttons { display: grid; gap: 0.5rem; margin-top: auto }
+.main { min-height: 3.1rem; font: 700 1.2rem var(--font-heading) }
+
+@media (prefers-reduced-motion: no-preference) {
+  .ready { animation: beckon 1.2s ease-out infinite }
+}
+
+@keyframes beckon {
+  from { box-shadow: 0 0 0 0 var(--cherry) }
+  to { box-shadow: 0 0 0 12px transparent }
+}

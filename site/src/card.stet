@@ -1,4 +1,5 @@
 // The recipe card beside the house, with its figures and its buttons.
+import ./commands
 import ./game
 
 pub view Card() {
@@ -12,6 +13,7 @@ pub view Card() {
       <Bag/>
     </div>
     <Key/>
+    <Buttons/>
   </section>
 }
 
@@ -44,4 +46,17 @@ view Key() {
     <li><i data-tint="mint"></i>"Set firm"</li>
     <li><i class="spare"></i>"Wasted icing"</li>
   </ul>
+}
+
+view Buttons() {
+  <div class="buttons">
+    <button
+      class="main"
+      class.primary={not game.stands}
+      class.ready={game.bracing.passes() and not game.is_let_go}
+      on.click={commands.let_go_or_hold()}
+    >
+      if game.is_let_go { "Keep piping" } else { "Let go" }
+    </button>
+  </div>
 }

@@ -4,12 +4,13 @@ import ./rules/frame { Bar }
 import ./rules/house { Shape, letter, name_of }
 
 // The last thing that happened, if it's worth a mention.
-pub type News = quiet | refused(Bar, Refusal) | nibbled(Bar)
+pub type News = quiet | refused(Bar, Refusal) | nibbled(Bar) | let_go
 
 pub fn about(news: News, bracing: Bracing, wasted: [Bar]) -> Text {
   match news {
     :refused(brace, refusal) => why_not(brace, refusal, bracing)
     :nibbled(brace) => "Yum. That's {bracing.house.cost(brace)} cm back in the bag."
+    :let_go => verdict(bracing)
     :quiet if not wasted.is_empty() => about_wasted(wasted)
     :quiet => while_held(bracing)
   }
@@ -27,6 +28,11 @@ fn about_wasted(wasted: [Bar]) -> Text {
   }
 
   "You can do without any one of the {wasted.size} red braces. Tap one to nibble it."
+}
+
+fn verdict(bracing: Bracing) -> Text {
+  if bracing.passes() { return "It stands!" }
+  "It sags, with {bracing.free_motions().with_noun("motion", "motions")} still free. Tug a gumdrop to feel the wobble."
 }
 
 fn while_held(bracing: Bracing) -> Text {

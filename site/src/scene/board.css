@@ -1,5 +1,6 @@
 svg { display: block; width: 100%; touch-action: none; user-select: none; -webkit-user-select: none }
 .pointing { cursor: pointer }
+.pointing.let-go { cursor: grab }
 
 [role="button"] { outline: none; -webkit-tap-highlight-color: transparent }
 [role="button"]:focus-visible { outline: 3px solid var(--gold) }

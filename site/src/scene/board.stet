@@ -8,6 +8,7 @@ import ./backdrop { Sky, Snow }
 import ./hand { Thing }
 import ./nozzle { Nozzle }
 import ./panels { Panels, Windows }
+import ./sway
 import ./sweets { Brace, Gumdrop, Ring, Stick }
 import ./tints { Tints }
 import ./touch
@@ -30,6 +31,7 @@ pub view Board() {
     viewBox="0 0 {board_width} {board_height}"
     role="group"
     aria-label={@house.name}
+    class.let-go={game.is_let_go}
     class.pointing={touch.hand.over != :nothing}
     on.pointerdown={touch.press(event)}
     on.pointermove={touch.follow(event)}
@@ -38,11 +40,11 @@ pub view Board() {
     on.pointercancel={touch.cancel()}
   >
     <Sky/>
-    <Panels house={@house} pose={touch.pose} tints={@tints}/>
-    <Windows house={@house} pose={touch.pose} in_way={@window_in_way}/>
+    <Panels house={@house} pose={sway.pose} tints={@tints}/>
+    <Windows house={@house} pose={sway.pose} is_lit={game.stands} in_way={@window_in_way}/>
     <Snow/>
     for stick in @house.sticks key name_of(stick) {
-      <Stick bar={stick} pose={touch.pose} tint={@tints.of_bar(stick)}/>
+      <Stick bar={stick} pose={sway.pose} tint={@tints.of_bar(stick)}/>
     }
     <Braces/>
     <Gumdrops/>
@@ -57,7 +59,7 @@ view Braces() {
     <Control thing={:brace(brace)} label="Nibble {kind} {name_of(brace)}">
       <Brace
         bar={brace}
-        pose={touch.pose}
+        pose={sway.pose}
         is_wasted={is_wasted}
         is_pointed_at={touch.hand.over == :brace(brace)}
         is_in_way={@objection == :icing_in_way(brace)}
@@ -70,12 +72,7 @@ view Gumdrops() {
   for at, joint in @house.joints key at {
     is_anchor = touch.hand.anchor == at
     <Control thing={:gumdrop(at)} label="Gumdrop {letter(at)}" is_pressed={is_anchor}>
-      <Gumdrop
-        joint={at}
-        spot={touch.pose.spots[at]}
-        is_stuck={joint.is_stuck}
-        ring={ring_for(at)}
-      />
+      <Gumdrop joint={at} spot={sway.pose.spots[at]} is_stuck={joint.is_stuck} ring={ring_for(at)}/>
     </Control>
   }
 }
@@ -90,9 +87,9 @@ fn ring_for(joint: Size) -> Ring {
 
 view Piping() {
   anchor = touch.hand.anchor else return
-  start = touch.pose.spots[anchor]
+  start = sway.pose.spots[anchor]
   end = if touch.hand.over is :gumdrop(joint) {
-    touch.pose.spots[joint]
+    sway.pose.spots[joint]
   } else {
     touch.tip else start
   }

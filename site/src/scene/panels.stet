@@ -1,28 +1,35 @@
 // The walls, roofs and windows, which go wherever the gumdrops take them.
-import ../rules/house { House, Opening }
+import ../rules/house { Finish, House, Opening }
 import ./pose { Pose, Warp, spot_of }
 import ./tints { Tints }
 
 pub view Panels(house: House, pose: Pose, tints: Tints) {
-  <defs>
-    <pattern id="scallops" width="36" height="40" patternUnits="userSpaceOnUse">
-      <path class="scallop" d="M0 0a18 18 0 0 0 36 0M-18 20a18 18 0 0 0 36 0a18 18 0 0 0 36 0"/>
-    </pattern>
-    <pattern id="pricks" width="44" height="44" patternUnits="userSpaceOnUse">
-      <circle class="prick" cx="11" cy="11" r="2"/>
-      <circle class="prick" cx="33" cy="33" r="2"/>
-    </pattern>
-  </defs>
   for at, panel in house.panels key at {
     outline = pose.outline(panel.corners)
+    middle =
+      pose.homes[panel.corners[0]].mix(pose.homes[panel.corners[panel.corners.size / 2]], 0.5)
+    <Texture number={at} finish={panel.finish} warp={pose.warp(panel.corners, middle)}/>
     <polygon class="panel {panel.finish.name}" points={outline}/>
-    if panel.finish == :wall {
-      <polygon fill="url(#pricks)" points={outline}/>
-    } else {
-      <polygon fill="url(#scallops)" points={outline}/>
-    }
+    <polygon fill="url(#texture-{at})" points={outline}/>
     <polygon class="glaze" data-tint={tints.of_panel(panel.corners).name} points={outline}/>
   }
+}
+
+view Texture(number: Size, finish: Finish, warp: Warp) {
+  <pattern
+    id="texture-{number}"
+    width="36"
+    height="40"
+    patternUnits="userSpaceOnUse"
+    patternTransform="matrix({warp.matrix()})"
+  >
+    if finish == :wall {
+      <circle class="prick" cx="9" cy="10" r="2"/>
+      <circle class="prick" cx="27" cy="30" r="2"/>
+    } else {
+      <path class="scallop" d="M0 0a18 18 0 0 0 36 0M-18 20a18 18 0 0 0 36 0a18 18 0 0 0 36 0"/>
+    }
+  </pattern>
 }
 
 pub view Windows(house: House, pose: Pose, is_lit: Bool = false, in_way: Size? = none) {
@@ -32,7 +39,7 @@ pub view Windows(house: House, pose: Pose, is_lit: Bool = false, in_way: Size? =
       class="window"
       class.lit={is_lit}
       class.in-way={in_way == at}
-      transform="matrix({warp.across.x} {warp.across.y} {warp.down.x} {warp.down.y} {warp.origin.x} {warp.origin.y})"
+      transform="matrix({warp.matrix()})"
     >
       <Glass window={window}/>
     </g>

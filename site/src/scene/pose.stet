@@ -42,6 +42,11 @@ pub fn Pose.surrounds(self, corners: [Size], spot: Spot) -> Bool {
 // Where a spot on a panel has been carried to, and what has become of one step across and one down.
 pub data Warp { origin: Spot, across: Spot, down: Spot }
 
+// The six numbers of an SVG matrix.
+pub fn Warp.matrix(self) -> Text {
+  [@across, @down, @origin].map(part => "{part.x.to_fixed(3)} {part.y.to_fixed(3)}").join(" ")
+}
+
 // Fits a warp to the panel's corners by least squares, where the nearest corners count for most.
 pub fn Pose.warp(self, corners: [Size], anchor: Spot) -> Warp {
   weights = corners.map(corner => (@homes[corner] - anchor).length_squared().pow(-2.0))

@@ -3,7 +3,8 @@ import vectors { vec2 }
 import ../game
 import ../rules/geometry { board_width }
 import ./hand { Hand, Thing }
-import ./pose { Pose, Spot }
+import ./pose { Spot }
+import ./sway
 
 // A gumdrop wins over the braces that meet at it, and is easy to hit where there are none.
 const gumdrop_core = 28.0
@@ -18,25 +19,28 @@ pub var tip: Spot? = none
 // Only the pointer that went down last is followed, so a second finger calls off the first's brace.
 var pointer: Int? = none
 
-pub live pose = Pose.at_rest(game.bracing.house.joints)
-
 pub fn press(event: PointerEvent) {
   if event.button != 0 or @pointer is not none { cancel() }
   if event.button != 0 { return }
   @pointer = event.id
   @tip = spot_at(event)
-  @hand.press(thing_at(spot_at(event)))
+  match thing_at(spot_at(event)) {
+    :gumdrop(joint) if game.is_let_go => sway.grab(joint, spot_at(event))
+    thing => begin(thing)
+  }
 }
 
 pub fn follow(event: PointerEvent) {
   if @pointer is some(id) and id != event.id { return }
   @tip = spot_at(event)
   @hand.move_to(thing_at(spot_at(event)))
+  sway.pull(spot_at(event))
 }
 
 pub fn release(event: PointerEvent) {
   if @pointer != event.id { return }
   @pointer = none
+  sway.stop_pulling()
   finish()
 }
 
@@ -49,13 +53,20 @@ pub fn leave() {
 pub fn cancel() {
   @pointer = none
   @hand = Hand()
+  sway.stop_pulling()
 }
 
 // A tap that's made by the keyboard or by a screen reader.
 pub fn tap(thing: Thing) {
   @tip = none
-  @hand.press(thing)
+  begin(thing)
   finish()
+}
+
+// Starting a brace steadies the house.
+fn begin(thing: Thing) {
+  if thing is :gumdrop(_) { game.hold() }
+  @hand.press(thing)
 }
 
 fn finish() {
@@ -69,11 +80,15 @@ fn finish() {
 fn spot_at(event: PointerEvent) -> Spot { vec2(event.x, event.y) * F64(board_width) / event.width }
 
 fn thing_at(spot: Spot) -> Thing {
-  if @pose.gumdrop_near(spot, gumdrop_core) is some(joint) { return :gumdrop(joint) }
+  if sway.pose.gumdrop_near(spot, gumdrop_core) is some(joint) { return :gumdrop(joint) }
   if @hand.anchor is none
-      and @pose.bar_near(game.bracing.braces, spot, brace_reach) is some(brace) {
+      and sway.pose.bar_near(game.bracing.braces, spot, brace_reach) is some(brace) {
     return :brace(brace)
   }
 
-  if @pose.gumdrop_near(spot, gumdrop_reach) is some(joint) { :gumdrop(joint) } else { :nothing }
+  if sway.pose.gumdrop_near(spot, gumdrop_reach) is some(joint) {
+    :gumdrop(joint)
+  } else {
+    :nothing
+  }
 }

@@ -9,10 +9,10 @@ import ./pose { Pose, Spot }
 // Lengths are in millimeters, and times in seconds.
 const longest_step = 1.0 / 480.0
 const passes_per_step = 8
-const gravity = 800.0
+const gravity = 520.0
 const gust = 520.0
 const gust_seconds = 3.5
-const strongest_tug = 5000.0
+const strongest_tug = 2500.0
 const nudge_speed = 150.0
 
 pub type Support = held | let_go
@@ -37,6 +37,15 @@ pub fn Wobble.new(freedom: Freedom) -> Wobble {
     bars: freedom.bars.map(bar => (bar, (pose.homes[bar.to] - pose.homes[bar.from]).length())),
     pose,
   }
+}
+
+pub fn Wobble.loosened_to(self, freedom: Freedom) -> Wobble {
+  Wobble { ..Wobble(freedom), pose: copy @pose, speeds: copy @speeds }
+}
+
+pub fn Wobble.go_home(edit self) {
+  @pose.spots = copy @pose.homes
+  @speeds.fill(vec2(0.0, 0.0))
 }
 
 pub fn Wobble.nudge(edit self) {
@@ -67,7 +76,7 @@ fn Wobble.force_on(self, joint: Size, support: Support) -> Spot {
   to_home = @pose.homes[joint] - @pose.spots[joint]
   if support == :held { return to_home * 110.0 - @speeds[joint] * 7.0 }
   wind = eddy(joint, @age) * (gust * (-@age / gust_seconds).exp())
-  squash = to_home * (0.6 + to_home.length_squared() / 2200.0)
+  squash = to_home * (0.6 + to_home.length_squared() / 700.0)
   vec2(0.0, gravity) + wind + squash - @speeds[joint] * 1.5
 }
 
