@@ -28,3 +28,13 @@ html, body, .page { background: var(--night) }
 [data-tint="berry"] { --tint: #ea5fe0 }
 [data-tint="indigo"] { --tint: #7482ff }
 [data-tint="lime"] { --tint: #b4d92e }
+
+.star {
+  flex: none;
+  width: 1.25em;
+  height: 1.25em;
+  background: var(--unearned, #e4d0ad);
+  clip-path: polygon(50% 0, 66% 31%, 100% 37%, 76% 62%, 81% 96%, 50% 81%, 19% 96%, 24% 62%, 0 37%, 34% 31%);
+}
+
+.star.earned { background: #ffb61e }

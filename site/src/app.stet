@@ -1,6 +1,8 @@
 import widgets/tooltips
 import ./card { Card }
 import ./game
+import ./progress
+import ./rules/stars { stars_for }
 import ./scene/board { Board }
 import ./scene/touch
 import ./village { Village }
@@ -10,6 +12,11 @@ view Page() {
   <div class="page light" on.keydown.escape={touch.cancel()}>
     <header>
       <h1>"Icing Holds It Up"</h1>
+      <p id="total">
+        <i class="star earned"></i>
+        "{progress.total_stars} of {progress.most_stars}"
+        <span class="sr-only">" stars"</span>
+      </p>
     </header>
     <main>
       <div class="stage">
@@ -25,6 +32,8 @@ view Page() {
 
 fn what_to_say() -> Text {
   if touch.hand.planned() is some(brace) { return words.about_planned(brace, game.bracing) }
-  if touch.hand.anchor is not none { return "Finish the brace on any gumdrop that has a ring." }
+  if touch.hand.anchor is not none { return words.while_piping }
+  is_perfect = game.stands and stars_for(game.bracing) == 3
+  if is_perfect and progress.total_stars == progress.most_stars { return words.finale }
   words.about(game.news, game.bracing, game.wasted)
 }

@@ -28,19 +28,28 @@ p { margin: 0; color: #6f4a30; font-size: 0.875rem; line-height: 1.4 }
 ul { margin: 0; padding: 0; list-style: none }
 li { display: flex; align-items: center; gap: 0.5rem; margin: 0 }
 
+.goals li { padding: 0.45rem 0; border-bottom: 1px dashed #dcc29a; font-size: 1rem }
+.goals small { margin-left: auto; color: #6f4a30; font-size: 0.85rem }
+.met span { font-weight: 700 }
+
 .key { display: grid; grid-template-columns: 1fr 1fr; gap: 0.15rem 0.5rem; font-size: 0.8rem; white-space: nowrap }
 .key i { flex: none; width: 24px; height: 11px; border: 2px solid var(--cocoa); border-radius: 6px; background: var(--tint, var(--biscuit)) }
 .key .pastels { background: linear-gradient(90deg, #ff9ccb 33%, #7cc8ff 33% 67%, #fff066 67%) }
 .key .spare { border-color: var(--cherry); background: white }
 
-.buttons { display: grid; gap: 0.5rem; margin-top: auto }
-.main { min-height: 3.1rem; font: 700 1.2rem var(--font-heading) }
+.buttons { display: grid; grid-auto-flow: column; grid-auto-columns: 1fr; gap: 0.5rem; margin-top: auto }
+.main { min-height: 3.1rem; font: 700 1.15rem var(--font-heading) }
 
 @media (prefers-reduced-motion: no-preference) {
+  .met .star { animation: pop 0.6s ease-out }
   .ready { animation: beckon 1.2s ease-out infinite }
 }
 
 @keyframes beckon {
   from { box-shadow: 0 0 0 0 var(--cherry) }
   to { box-shadow: 0 0 0 12px transparent }
+}
+
+@keyframes pop {
+  40% { transform: scale(1.7) rotate(20deg) }
 }

@@ -1,6 +1,8 @@
 // The recipe card beside the house, with its figures and its buttons.
 import ./commands
 import ./game
+import ./rules/houses { houses }
+import ./rules/stars { Goal }
 
 pub view Card() {
   <section class="recipe" aria-label="Recipe card">
@@ -12,6 +14,7 @@ pub view Card() {
       <Motions/>
       <Bag/>
     </div>
+    <Goals/>
     <Key/>
     <Buttons/>
   </section>
@@ -39,6 +42,30 @@ view Bag() {
   </div>
 }
 
+view Goals() {
+  bracing = game.bracing
+
+  <ul class="goals" aria-label="Goals">
+    for goal in Goal.all {
+      is_met = game.is_let_go and goal.is_met(bracing)
+      <li class.met={is_met}>
+        <i class="star" class.earned={is_met}></i>
+        match goal {
+          :stands => <span>"Make it stand"</span>
+          :fewest_braces => {
+            <span>"Use just {bracing.fewest_braces()} braces"</span>
+            <small>"{bracing.braces.size} piped"</small>
+          }
+          :least_icing => {
+            <span>"Use just {bracing.house.least_icing()} cm"</span>
+            <small>"{bracing.icing_used()} used"</small>
+          }
+        }
+      </li>
+    }
+  </ul>
+}
+
 view Key() {
   <ul class="key" aria-label="What the colors mean">
     <li><i></i>"Floppy"</li>
@@ -58,5 +85,8 @@ view Buttons() {
     >
       if game.is_let_go { "Keep piping" } else { "Let go" }
     </button>
+    if game.stands and game.number + 1 < houses.size {
+      <button class="main primary" on.click={commands.open(game.number + 1)}>"Next house"</button>
+    }
   </div>
 }

@@ -1,28 +1,42 @@
 // The house that's being played, and the moves that change it.
+import ./progress
 import ./rules/bracing { Bracing }
 import ./rules/frame { Bar }
 import ./rules/groups { rigid_groups }
 import ./rules/houses { houses }
+import ./rules/stars { stars_for }
+import ./scene/pose { Pose }
 import ./scene/sway
 import ./words { News }
 
 // The house's place in the village.
-pub var number: Size = 0
-pub var bracing = Bracing(houses[0])
+pub var number = progress.open_number()
+pub var bracing = as_it_was_left(progress.open_number())
 pub var news = News.quiet
 
 pub live groups = rigid_groups(@bracing.freedom)
 pub live wasted = @bracing.wasted()
-
 pub live is_let_go = sway.support == :let_go
 pub live stands = @is_let_go and @bracing.passes()
 
-task begin { open(0) }
+// The sway has no house until the page has begun.
+pub live pose = if sway.pose.homes.is_empty() {
+  Pose.at_rest(@bracing.house.joints)
+} else {
+  sway.pose
+}
+
+task begin { sway.introduce(@bracing.freedom) }
+
+fn as_it_was_left(chosen: Size) -> Bracing {
+  Bracing.with_braces(houses[chosen], progress.braces_on(houses[chosen].name))
+}
 
 pub fn open(chosen: Size) {
   @number = chosen
-  @bracing = Bracing(houses[chosen])
+  @bracing = as_it_was_left(chosen)
   @news = :quiet
+  progress.note_opened(@bracing.house.name)
   sway.introduce(@bracing.freedom)
 }
 
@@ -33,18 +47,22 @@ pub fn pipe(brace: Bar) {
   }
 
   @news = :quiet
+  save()
   sway.hold_anew(@bracing.freedom)
 }
 
+// A house that has been let go stays that way, so a nibble can bring it down, or earn it a star.
 pub fn nibble(brace: Bar) {
   at = @bracing.braces.find(brace) else return
   @bracing.nibble(at)
   @news = :nibbled(brace)
+  save()
   if @is_let_go { let_go() } else { sway.hold_anew(@bracing.freedom) }
 }
 
 pub fn let_go() {
   @news = :let_go
+  progress.note_stars(@bracing.house.name, stars_for(@bracing))
   sway.let_go(@bracing.freedom)
 }
 
@@ -52,3 +70,5 @@ pub fn hold() {
   @news = :quiet
   sway.hold()
 }
+
+fn save() { progress.note_braces(@bracing.house.name, @bracing.braces) }

@@ -1,6 +1,7 @@
 // The row of houses to choose from.
 import ./commands
 import ./game
+import ./progress
 import ./rules/house { House }
 import ./rules/houses { houses }
 import ./scene/pose { Pose }
@@ -8,7 +9,10 @@ import ./scene/pose { Pose }
 pub view Village() {
   <nav aria-label="Houses">
     for number, house in houses key number {
+      stars = progress.best_stars(house.name)
       <button
+        class.lit={stars > 0}
+        aria-description="{stars} of 3 stars"
         class="plain"
         aria-label={house.name}
         aria-current={number == game.number}
@@ -16,6 +20,9 @@ pub view Village() {
         on.click={commands.open(number)}
       >
         <Miniature house={house}/>
+        <span>
+          for star in 0..3 { <i class="star" class.earned={star < stars}></i> }
+        </span>
       </button>
     }
   </nav>

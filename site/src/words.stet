@@ -2,6 +2,10 @@
 import ./rules/bracing { Bracing, Refusal }
 import ./rules/frame { Bar }
 import ./rules/house { Shape, letter, name_of }
+import ./rules/stars { stars_for }
+
+pub const while_piping = "Finish the brace on any gumdrop with a dashed ring."
+pub const finale = "Every window in the village is lit, and not a drop was wasted. Happy holidays!"
 
 // The last thing that happened, if it's worth a mention.
 pub type News = quiet | refused(Bar, Refusal) | nibbled(Bar) | let_go
@@ -31,8 +35,14 @@ fn about_wasted(wasted: [Bar]) -> Text {
 }
 
 fn verdict(bracing: Bracing) -> Text {
-  if bracing.passes() { return "It stands!" }
-  "It sags, with {bracing.free_motions().with_noun("motion", "motions")} still free. Tug a gumdrop to feel the wobble."
+  motions = bracing.free_motions().with_noun("motion", "motions")
+  excess = bracing.icing_used() - bracing.house.least_icing()
+  match stars_for(bracing) {
+    0 => "It sags, with {motions} still free. Tug a gumdrop to feel the wobble."
+    1 => "It stands! Nibble a red brace to earn more stars."
+    2 => "It stands, on the fewest braces! It can be done with {excess} cm less icing."
+    else => "It stands, on the least icing possible. Three stars!"
+  }
 }
 
 fn while_held(bracing: Bracing) -> Text {

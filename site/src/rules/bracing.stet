@@ -44,6 +44,18 @@ pub fn Bracing.new(house: House) -> Bracing {
   Bracing { house, braces: [], bare, freedom: bare }
 }
 
+// Pipes each of these braces that the rules allow. They may have been saved by an older page.
+pub fn Bracing.with_braces(house: House, braces: [Bar]) -> Bracing {
+  var bracing = Bracing(house)
+  for brace in braces {
+    if brace.to < house.joints.size {
+      bracing.pipe(brace) catch _ { continue }
+    }
+  }
+
+  bracing
+}
+
 pub fn Bracing.free_motions(self) -> Size { @freedom.count() }
 
 pub fn Bracing.fewest_braces(self) -> Size { @bare.count() }

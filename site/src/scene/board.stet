@@ -4,11 +4,12 @@ import ../rules/bracing { Refusal }
 import ../rules/frame { Bar }
 import ../rules/geometry { board_height, board_width }
 import ../rules/house { letter, name_of }
+import ../rules/stars { stars_for }
 import ./backdrop { Sky, Snow }
+import ./cheer { Sprinkles }
 import ./hand { Thing }
 import ./nozzle { Nozzle }
 import ./panels { Panels, Windows }
-import ./sway
 import ./sweets { Brace, Gumdrop, Ring, Stick }
 import ./tints { Tints }
 import ./touch
@@ -40,15 +41,16 @@ pub view Board() {
     on.pointercancel={touch.cancel()}
   >
     <Sky/>
-    <Panels house={@house} pose={sway.pose} tints={@tints}/>
-    <Windows house={@house} pose={sway.pose} is_lit={game.stands} in_way={@window_in_way}/>
+    <Panels house={@house} pose={game.pose} tints={@tints}/>
+    <Windows house={@house} pose={game.pose} is_lit={game.stands} in_way={@window_in_way}/>
     <Snow/>
     for stick in @house.sticks key name_of(stick) {
-      <Stick bar={stick} pose={sway.pose} tint={@tints.of_bar(stick)}/>
+      <Stick bar={stick} pose={game.pose} tint={@tints.of_bar(stick)}/>
     }
     <Braces/>
     <Gumdrops/>
     <Piping/>
+    if game.stands { <Sprinkles count={30 * stars_for(game.bracing)}/> }
   </svg>
 }
 
@@ -59,7 +61,7 @@ view Braces() {
     <Control thing={:brace(brace)} label="Nibble {kind} {name_of(brace)}">
       <Brace
         bar={brace}
-        pose={sway.pose}
+        pose={game.pose}
         is_wasted={is_wasted}
         is_pointed_at={touch.hand.over == :brace(brace)}
         is_in_way={@objection == :icing_in_way(brace)}
@@ -72,7 +74,7 @@ view Gumdrops() {
   for at, joint in @house.joints key at {
     is_anchor = touch.hand.anchor == at
     <Control thing={:gumdrop(at)} label="Gumdrop {letter(at)}" is_pressed={is_anchor}>
-      <Gumdrop joint={at} spot={sway.pose.spots[at]} is_stuck={joint.is_stuck} ring={ring_for(at)}/>
+      <Gumdrop joint={at} spot={game.pose.spots[at]} is_stuck={joint.is_stuck} ring={ring_for(at)}/>
     </Control>
   }
 }
@@ -87,9 +89,9 @@ fn ring_for(joint: Size) -> Ring {
 
 view Piping() {
   anchor = touch.hand.anchor else return
-  start = sway.pose.spots[anchor]
+  start = game.pose.spots[anchor]
   end = if touch.hand.over is :gumdrop(joint) {
-    sway.pose.spots[joint]
+    game.pose.spots[joint]
   } else {
     touch.tip else start
   }

@@ -1,7 +1,5 @@
 // Plays the wobble, for as long as there's something to see.
-import ../rules/bracing { Bracing }
 import ../rules/freedom { Freedom }
-import ../rules/houses { houses }
 import ./pose { Spot }
 import ./wobble { Support, Tug, Wobble }
 
@@ -9,7 +7,7 @@ const slip_seconds = 1.5
 const steadying_seconds = 2.0
 const sagging_seconds = 12.0
 
-var wobble = Wobble(Bracing(houses[0]).freedom)
+var wobble = Wobble(Freedom([]))
 pub var support = Support.held
 var tug: Tug? = none
 var slip_left = 0.0

@@ -80,13 +80,13 @@ fn finish() {
 fn spot_at(event: PointerEvent) -> Spot { vec2(event.x, event.y) * F64(board_width) / event.width }
 
 fn thing_at(spot: Spot) -> Thing {
-  if sway.pose.gumdrop_near(spot, gumdrop_core) is some(joint) { return :gumdrop(joint) }
+  if game.pose.gumdrop_near(spot, gumdrop_core) is some(joint) { return :gumdrop(joint) }
   if @hand.anchor is none
-      and sway.pose.bar_near(game.bracing.braces, spot, brace_reach) is some(brace) {
+      and game.pose.bar_near(game.bracing.braces, spot, brace_reach) is some(brace) {
     return :brace(brace)
   }
 
-  if sway.pose.gumdrop_near(spot, gumdrop_reach) is some(joint) {
+  if game.pose.gumdrop_near(spot, gumdrop_reach) is some(joint) {
     :gumdrop(joint)
   } else {
     :nothing

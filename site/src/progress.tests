@@ -1,0 +1,76 @@
+import test_tabs { css, open_tab }
+import ./playing { advice, figures, pipe, text_of }
+import ./rules/house { name_of }
+
+with test_tabs
+
+test "stars come only on letting go, and nibbling a spare brace earns the rest" {
+  tab = open_tab("/")
+  tab.click("Baker's Cottage")
+  expect text_of(tab, ".goals span") == "Make it stand | Use just 2 braces | Use just 48 cm"
+  pipe(tab, "CE EH BC")
+  expect text_of(tab, ".goals small") == "3 piped | 69 used"
+  expect text_of(tab, "#total") == "0 of 36 stars"
+  tab.click("Let go")
+  expect advice(tab) == "It stands! Nibble a red brace to earn more stars."
+  expect text_of(tab, "#total") == "1 of 36 stars" and text_of(tab, ".met span") == "Make it stand"
+  tab.press_in("Nibble wasted brace BC", "enter")
+  expect text_of(tab, "#total") == "3 of 36 stars" and tab.count(css(".met")) == 3
+}
+
+test "a longer way earns two stars, and a worse try later takes none away" {
+  tab = open_tab("/")
+  tab.click("Baker's Cottage")
+  pipe(tab, "CE EG")
+  tab.click("Let go")
+  expect advice(tab) == "It stands, on the fewest braces! It can be done with 7 cm less icing."
+  tab.press_in("Nibble brace CE", "enter")
+  expect tab.count(css("nav [aria-current=true] .earned")) == 2
+}
+
+test "each house keeps its icing, even after a reload" {
+  tab = open_tab("/")
+  pipe(tab, "AD")
+  tab.click("Baker's Cottage")
+  pipe(tab, "EH")
+  tab.reload()
+  expect text_of(tab, "h2") == "Baker's Cottage"
+  expect figures(tab) == "1 free motion | 60 cm of icing left"
+  tab.click("The Sliding Roof")
+  expect figures(tab) == "1 free motion | 39 cm of icing left"
+}
+
+test "saved braces that break the rules are left off" {
+  tab = open_tab("/")
+  text =
+    `{"open_house":"Gone","attempts":{"The Sliding Roof":{"braces":[[0,99],[3,0],[1,2],[4,4]]}}}`
+  tab.store(:local, "icing-holds-it-up", text)
+  tab.reload()
+  expect figures(tab) == "1 free motion | 39 cm of icing left"
+}
+
+test "the whole village can be finished" {
+  set_time_limit(120s)
+  tab = open_tab("/")
+  for number, house in houses {
+    if number > 0 { tab.click("Next house") }
+    pipe(tab, house.recipe.map(name_of).join(" "))
+    tab.click("Let go")
+    expect text_of(tab, "#total") == "{3 * (number + 1)} of 36 stars"
+  }
+
+  expect advice(tab)
+    == "Every window in the village is lit, and not a drop was wasted. Happy holidays!"
+  expect not tab.is_visible("Next house")
+}
+
+test "two tabs that play at once keep each other's stars" {
+  (one, other) = (open_tab("/"), open_tab("/"))
+  other.click("Baker's Cottage")
+  pipe(one, "AD CF")
+  pipe(other, "CE EG")
+  one.click("Let go")
+  other.click("Let go")
+  expect text_of(one, "h2") == "The Sliding Roof"
+  expect text_of(one, "#total") == "5 of 36 stars" and text_of(other, "#total") == "5 of 36 stars"
+}
