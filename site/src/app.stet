@@ -1,5 +1,7 @@
+import widgets/shortcuts
 import widgets/tooltips
 import ./card { Card }
+import ./commands
 import ./game
 import ./progress
 import ./rules/stars { stars_for }
@@ -9,7 +11,15 @@ import ./village { Village }
 import ./words
 
 view Page() {
-  <div class="page light" on.keydown.escape={touch.cancel()}>
+  var listener = shortcuts.Listener()
+
+  <div
+    class="page light"
+    on.keydown.escape={touch.cancel()}
+    on.keydown={
+      if @listener.press(event, commands.bindings) is some(command) { commands.run(command) }
+    }
+  >
     <header>
       <h1>"Icing Holds It Up"</h1>
       <p id="total">

@@ -37,8 +37,19 @@ li { display: flex; align-items: center; gap: 0.5rem; margin: 0 }
 .key .pastels { background: linear-gradient(90deg, #ff9ccb 33%, #7cc8ff 33% 67%, #fff066 67%) }
 .key .spare { border-color: var(--cherry); background: white }
 
-.buttons { display: grid; grid-auto-flow: column; grid-auto-columns: 1fr; gap: 0.5rem; margin-top: auto }
+.tools { display: grid; grid-template-columns: repeat(4, 1fr); margin-top: auto }
+.tools button { flex-direction: column; gap: 0.15rem; height: auto; padding: 0.45rem 0; color: inherit; font-size: 0.8rem }
+.tools :global(svg) { width: 1.25rem; height: 1.25rem }
+
+.buttons { display: grid; grid-auto-flow: column; grid-auto-columns: 1fr; gap: 0.5rem }
 .main { min-height: 3.1rem; font: 700 1.15rem var(--font-heading) }
+
+/* On a phone, what's needed during play comes first, right under the board. */
+@media (max-width: 56rem) {
+  .recipe { gap: 0.6rem; padding: 1.25rem 0.75rem 1rem }
+  .figures, .buttons { order: -2 }
+  .tools { order: -1 }
+}
 
 @media (prefers-reduced-motion: no-preference) {
   .met .star { animation: pop 0.6s ease-out }

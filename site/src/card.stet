@@ -1,5 +1,6 @@
 // The recipe card beside the house, with its figures and its buttons.
-import ./commands
+import icons { Icon }
+import ./commands { Command }
 import ./game
 import ./rules/houses { houses }
 import ./rules/stars { Goal }
@@ -16,6 +17,12 @@ pub view Card() {
     </div>
     <Goals/>
     <Key/>
+    <div class="tools">
+      <Tool command={:undo}><Icon name={icons.undo_2}/></Tool>
+      <Tool command={:redo}><Icon name={icons.redo_2}/></Tool>
+      <Tool command={:start_over}><Icon name={icons.cookie}/></Tool>
+      <Tool command={:hint}><Icon name={icons.lightbulb}/></Tool>
+    </div>
     <Buttons/>
   </section>
 }
@@ -75,13 +82,24 @@ view Key() {
   </ul>
 }
 
+view Tool(command: Command, children: view()) {
+  <button
+    class="ghost"
+    disabled={not commands.is_available(command)}
+    on.click={commands.run(command)}
+  >
+    children()
+    {command.label}
+  </button>
+}
+
 view Buttons() {
   <div class="buttons">
     <button
       class="main"
       class.primary={not game.stands}
       class.ready={game.bracing.passes() and not game.is_let_go}
-      on.click={commands.let_go_or_hold()}
+      on.click={commands.run(:let_go)}
     >
       if game.is_let_go { "Keep piping" } else { "Let go" }
     </button>

@@ -1,8 +1,10 @@
 // The house that's being played, and the moves that change it.
+import extra/undo { History }
 import ./progress
 import ./rules/bracing { Bracing }
 import ./rules/frame { Bar }
 import ./rules/groups { rigid_groups }
+import ./rules/hints { hint_for }
 import ./rules/houses { houses }
 import ./rules/stars { stars_for }
 import ./scene/pose { Pose }
@@ -13,6 +15,7 @@ import ./words { News }
 pub var number = progress.open_number()
 pub var bracing = as_it_was_left(progress.open_number())
 pub var news = News.quiet
+pub var history = History<Bracing>.new()
 
 pub live groups = rigid_groups(@bracing.freedom)
 pub live wasted = @bracing.wasted()
@@ -35,29 +38,46 @@ fn as_it_was_left(chosen: Size) -> Bracing {
 pub fn open(chosen: Size) {
   @number = chosen
   @bracing = as_it_was_left(chosen)
+  @history.clear()
   @news = :quiet
   progress.note_opened(@bracing.house.name)
   sway.introduce(@bracing.freedom)
 }
 
 pub fn pipe(brace: Bar) {
-  @bracing.pipe(brace) catch refusal {
+  @history.change(edit @bracing, it => it.pipe(brace)) catch refusal {
     @news = :refused(brace, refusal)
     return
   }
 
-  @news = :quiet
-  save()
-  sway.hold_anew(@bracing.freedom)
+  show_new_icing()
 }
 
 // A house that has been let go stays that way, so a nibble can bring it down, or earn it a star.
 pub fn nibble(brace: Bar) {
   at = @bracing.braces.find(brace) else return
-  @bracing.nibble(at)
+  @history.change(edit @bracing, it => it.nibble(at))
   @news = :nibbled(brace)
   save()
   if @is_let_go { let_go() } else { sway.hold_anew(@bracing.freedom) }
+}
+
+pub fn step_back() {
+  if @history.undo(edit @bracing) { show_new_icing() }
+}
+
+pub fn step_forward() {
+  if @history.redo(edit @bracing) { show_new_icing() }
+}
+
+pub fn start_over() {
+  @history.change(edit @bracing, it => it = Bracing(it.house))
+  show_new_icing()
+}
+
+pub fn ask_for_hint() {
+  hold()
+  @news = :hint(hint_for(@bracing))
 }
 
 pub fn let_go() {
@@ -67,8 +87,14 @@ pub fn let_go() {
 }
 
 pub fn hold() {
-  @news = :quiet
+  if @news is not :hint(_) { @news = :quiet }
   sway.hold()
+}
+
+fn show_new_icing() {
+  @news = :quiet
+  save()
+  sway.hold_anew(@bracing.freedom)
 }
 
 fn save() { progress.note_braces(@bracing.house.name, @bracing.braces) }

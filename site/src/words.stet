@@ -1,6 +1,7 @@
 // What the line under the house says.
 import ./rules/bracing { Bracing, Refusal }
 import ./rules/frame { Bar }
+import ./rules/hints { Hint }
 import ./rules/house { Shape, letter, name_of }
 import ./rules/stars { stars_for }
 
@@ -8,13 +9,16 @@ pub const while_piping = "Finish the brace on any gumdrop with a dashed ring."
 pub const finale = "Every window in the village is lit, and not a drop was wasted. Happy holidays!"
 
 // The last thing that happened, if it's worth a mention.
-pub type News = quiet | refused(Bar, Refusal) | nibbled(Bar) | let_go
+pub type News = quiet | refused(Bar, Refusal) | nibbled(Bar) | let_go | hint(Hint)
 
 pub fn about(news: News, bracing: Bracing, wasted: [Bar]) -> Text {
   match news {
     :refused(brace, refusal) => why_not(brace, refusal, bracing)
     :nibbled(brace) => "Yum. That's {bracing.house.cost(brace)} cm back in the bag."
     :let_go => verdict(bracing)
+    :hint(:pipe(brace)) => "Try a brace from {letter(brace.from)} to {letter(brace.to)}."
+    :hint(:nibble(brace)) => "The baker would nibble brace {name_of(brace)}."
+    :hint(:let_go) => "That can't be bettered. Let go!"
     :quiet if not wasted.is_empty() => about_wasted(wasted)
     :quiet => while_held(bracing)
   }

@@ -47,6 +47,9 @@ pub view Board() {
     for stick in @house.sticks key name_of(stick) {
       <Stick bar={stick} pose={game.pose} tint={@tints.of_bar(stick)}/>
     }
+    if game.news is :hint(:pipe(brace) | :nibble(brace)) {
+      <polyline class="hint" points={game.pose.line(brace)}/>
+    }
     <Braces/>
     <Gumdrops/>
     <Piping/>

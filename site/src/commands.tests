@@ -1,0 +1,48 @@
+import test_tabs { css, open_tab, wait }
+import ./playing { advice, bars_with, figures, pipe }
+
+with test_tabs
+
+test "undo and redo step through piping, nibbling and starting over, but not refusals" {
+  tab = open_tab("/")
+  expect tab.is_disabled("Undo") and tab.is_disabled("Start over")
+  pipe(tab, "AD CF BC")
+  tab.press_in("Nibble brace AD", "enter")
+  tab.click("Start over")
+  tab.press("s")
+  for expected in ["CF", "AD CF", "AD", ""] {
+    tab.click("Undo")
+    expect bars_with(tab, ".brace", "AD CF") == expected
+  }
+
+  expect tab.is_disabled("Undo")
+  tab.press("ctrl+shift+z")
+  tab.reload()
+  expect figures(tab) == "1 free motion | 39 cm of icing left"
+}
+
+test "undo never brings back another house" {
+  tab = open_tab("/")
+  pipe(tab, "AD")
+  tab.click("Reindeer Barn")
+  tab.press("ctrl+z")
+  expect figures(tab) == "4 free motions | 200 cm of icing left"
+}
+
+test "a hint stays drawn while its brace is piped" {
+  tab = open_tab("/")
+  tab.click("Hint")
+  expect advice(tab) == "Try a brace from C to F."
+  pipe(tab, "C")
+  wait(3s)
+  expect tab.attribute(css(".hint"), "points") == "227.0,342.0 487.0,173.0"
+  pipe(tab, "F")
+  expect tab.count(css(".hint")) == 0
+}
+
+test "G lets go, and calls off a brace that's half piped" {
+  tab = open_tab("/")
+  pipe(tab, "A")
+  tab.press("g")
+  expect tab.is_visible("Keep piping") and tab.count(css(".nozzle")) == 0
+}
