@@ -11,6 +11,8 @@
 }
 
 header { display: flex; align-items: center; gap: 0.25rem; color: var(--cream) }
+header > :global(button) { color: inherit; font-size: 1.2rem }
+header > :global(button:hover) { background: var(--dusk) }
 h1 { margin: 0 auto 0 0; color: inherit; font-size: clamp(1.4rem, 5vw, 2rem); font-style: italic; line-height: 1.1 }
 #total { display: flex; align-items: center; gap: 0.4rem; margin: 0 0.5rem; font-weight: 700; white-space: nowrap }
 main { display: grid; grid-template-columns: minmax(0, 1fr) var(--card-width); gap: 1rem }

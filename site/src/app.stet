@@ -3,6 +3,7 @@ import widgets/tooltips
 import ./card { Card }
 import ./commands
 import ./game
+import ./help { Help }
 import ./progress
 import ./rules/stars { stars_for }
 import ./scene/board { Board }
@@ -27,6 +28,7 @@ view Page() {
         "{progress.total_stars} of {progress.most_stars}"
         <span class="sr-only">" stars"</span>
       </p>
+      <Help/>
     </header>
     <main>
       <div class="stage">

@@ -186,3 +186,21 @@ test "a house slips as it's opened, unless someone has asked for less motion" {
   wait(1s)
   expect (line_of(tab, "GH") == "264.0,180.0 552.0,181.0") == is_reduced
 }
+
+test "the help opens and closes, and keeps the game's keys while it's open" {
+  tab = open_tab("/")
+  tab.click("How to play")
+  tab.press("g")
+  tab.click("Back to the house")
+  expect tab.count(css("dialog")) == 0 and tab.is_visible("Let go")
+}
+
+test "on a phone, the board and its main button fit on the screen together" {
+  tab = open_tab("/")
+  tab.resize(360, 640)
+  tab.click("Nutcracker Hall")
+  wait(1s)
+  button = tab.bounding_box("Let go")
+  expect tab.bounding_box(css("#board")).y > -1.0 and button.y + button.height <= 640.0
+  expect not tab.overflows_horizontally(css("html"))
+}

@@ -1,0 +1,54 @@
+// The button in the header that explains the game.
+import icons { Icon }
+import widgets/dialog
+import widgets/shortcuts
+import ./commands
+
+pub view Help() {
+  var is_open = false
+
+  <button
+    class="ghost icon"
+    aria-label="How to play"
+    data-tip="How to play"
+    on.click={@is_open = true}
+  >
+    <Icon name={icons.circle_question_mark}/>
+  </button>
+  if @is_open {
+    <dialog.Dialog aria-labelledby="help-title" on.close={@is_open = false}>
+      <h2 id="help-title" tabindex="-1" autofocus>"How to play"</h2>
+      <Steps/>
+      <p>"With a keyboard, Tab goes to each brace and gumdrop, and Enter taps it."</p>
+      <shortcuts.Sheet commands={commands.bindings}/>
+      <footer>
+        <button class="primary" on.click={@is_open = false}>"Back to the house"</button>
+      </footer>
+    </dialog.Dialog>
+  }
+}
+
+view Steps() {
+  <ol>
+    <li>
+      <b>"Pipe. "</b>
+      "The sticks are stiff, but the gumdrops bend. Drag from one gumdrop to another, or tap both. "
+      "Icing can run over a stick, but not a window, a door, a gumdrop or other icing."
+    </li>
+    <li>
+      <b>"Watch the colors. "</b>
+      "A good brace stops one free motion. Sticks that can only move as one piece share a tint, "
+      "and turn mint once they can't move at all."
+    </li>
+    <li>
+      <b>"Nibble. "</b>
+      "Tap any brace to get its icing back. A red one can go without freeing anything, "
+      "though the other red ones may then be needed."
+    </li>
+    <li>
+      <b>"Let go. "</b>
+      "If the house sags, tug its gumdrops to find what's loose. If it stands, it earns a star, "
+      "with another for the fewest braces, and a third for the least icing."
+    </li>
+  </ol>
+}
