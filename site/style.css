@@ -38,3 +38,5 @@ html, body, .page { background: var(--night) }
 }
 
 .star.earned { background: #ffb61e }
+
+dialog { width: min(36rem, 100% - 2rem); background: var(--cream); color: var(--cocoa) }

@@ -1,4 +1,5 @@
 .recipe {
+  --accent: #f7e5c6;
   display: flex;
   flex-direction: column;
   gap: 0.85rem;
@@ -42,6 +43,7 @@ li { display: flex; align-items: center; gap: 0.5rem; margin: 0 }
 .tools :global(svg) { width: 1.25rem; height: 1.25rem }
 
 .buttons { display: grid; grid-auto-flow: column; grid-auto-columns: 1fr; gap: 0.5rem }
+.main:not(.primary) { background: #f0d9b0; color: inherit }
 .main { min-height: 3.1rem; font: 700 1.15rem var(--font-heading) }
 
 /* On a phone, what's needed during play comes first, right under the board. */

@@ -14,7 +14,9 @@ test "stars come only on letting go, and nibbling a spare brace earns the rest" 
   tab.click("Let go")
   expect advice(tab) == "It stands! Nibble a red brace to earn more stars."
   expect text_of(tab, "#total") == "1 of 36 stars" and text_of(tab, ".met span") == "Make it stand"
+  expect tab.count(css(".stick[data-tint=decorated]")) == 0
   tab.press_in("Nibble wasted brace BC", "enter")
+  expect tab.count(css(".stick[data-tint=decorated]")) == 8
   expect text_of(tab, "#total") == "3 of 36 stars" and tab.count(css(".met")) == 3
 }
 

@@ -134,7 +134,7 @@ const observatory = Plan {
 
 const cocoa_express = Plan {
   name: "Cocoa Express",
-  story: "The wheels are sugar glass too, so keep your icing off them.",
+  story: "The wheels are sugar glass, so they count as windows.",
   gumdrops: [
     (109, 561), (329, 562), (635, 563), (103, 443), (323, 444), (629, 445), (113, 189), (320, 202),
     (349, 298), (511, 304), (628, 304), (479, 147), (660, 151), (747, 561),
@@ -150,7 +150,7 @@ const cocoa_express = Plan {
 
 const tall_fir = Plan {
   name: "The Tall Fir",
-  story: "Every branch tips on the one below. Mind the baubles.",
+  story: "Every branch tips on the one below. Mind the elves' windows.",
   gumdrops: [
     (328, 561), (469, 559), (339, 448), (480, 446), (155, 427), (658, 424), (309, 331), (487, 327),
     (213, 291), (598, 287), (337, 187), (462, 195), (399, 57),

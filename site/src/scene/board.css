@@ -5,4 +5,4 @@ svg { display: block; width: 100%; touch-action: none; user-select: none; -webki
 [role="button"] { outline: none; -webkit-tap-highlight-color: transparent }
 [role="button"]:focus-visible { outline: 3px solid var(--gold) }
 
-.hint { stroke: var(--gold); stroke-width: 28; stroke-linecap: round; opacity: 0.55 }
+.hint { stroke: var(--gold); stroke-width: 38; stroke-linecap: round; opacity: 0.7 }

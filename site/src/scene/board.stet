@@ -15,7 +15,9 @@ import ./tints { Tints }
 import ./touch
 
 live house = game.bracing.house
-live tints = Tints(game.groups)
+
+// The candy stripes wait until no brace is wasted, since they'd hide a red one.
+live tints = Tints(game.groups, game.stands and game.wasted.is_empty())
 
 // What's wrong with the brace that's about to be piped.
 live objection: Refusal? = if touch.hand.planned() is some(brace) {

@@ -1,9 +1,11 @@
 .wall { fill: var(--gingerbread) }
 .roof { fill: var(--shingle) }
 .fir { fill: var(--fir) }
-.glaze { fill: var(--tint, transparent); opacity: 0.1; transition: fill 0.4s }
+.glaze { fill: var(--tint, transparent); opacity: 0.3; mix-blend-mode: soft-light; transition: fill 0.4s }
 .scallop { fill: none; stroke: rgb(0 0 0 / 0.17); stroke-width: 2 }
 .prick { fill: rgb(0 0 0 / 0.14) }
+.iced .scallop { stroke: var(--cream); stroke-width: 2.5 }
+.iced .prick { fill: #ffd9a8 }
 
 .window { stroke: var(--cocoa); stroke-width: 4 }
 .glass { fill: #f0b04a; transition: fill 0.6s }

@@ -8,15 +8,22 @@ pub view Panels(house: House, pose: Pose, tints: Tints) {
     outline = pose.outline(panel.corners)
     middle =
       pose.homes[panel.corners[0]].mix(pose.homes[panel.corners[panel.corners.size / 2]], 0.5)
-    <Texture number={at} finish={panel.finish} warp={pose.warp(panel.corners, middle)}/>
+    tint = tints.of_panel(panel.corners)
+    <Texture
+      is_iced={tint == :decorated}
+      number={at}
+      finish={panel.finish}
+      warp={pose.warp(panel.corners, middle)}
+    />
     <polygon class="panel {panel.finish.name}" points={outline}/>
     <polygon fill="url(#texture-{at})" points={outline}/>
-    <polygon class="glaze" data-tint={tints.of_panel(panel.corners).name} points={outline}/>
+    <polygon class="glaze" data-tint={tint.name} points={outline}/>
   }
 }
 
-view Texture(number: Size, finish: Finish, warp: Warp) {
+view Texture(number: Size, finish: Finish, warp: Warp, is_iced: Bool) {
   <pattern
+    class.iced={is_iced}
     id="texture-{number}"
     width="36"
     height="40"

@@ -3,6 +3,8 @@ polyline { fill: none; stroke-linecap: round }
 .crust { stroke: var(--cocoa); stroke-width: 17 }
 .crumb { stroke: var(--tint, var(--biscuit)); stroke-width: 12; transition: stroke 0.4s }
 .holes { stroke: rgb(70 36 15 / 0.35); stroke-width: 3; stroke-dasharray: 0 16 }
+[data-tint="decorated"] .crumb { stroke: white }
+[data-tint="decorated"] .holes { stroke: var(--cherry); stroke-width: 12; stroke-dasharray: 14 10; stroke-linecap: butt }
 
 .brace { stroke: white }
 .shade { stroke: rgb(21 18 46 / 0.35); stroke-width: 13 }
@@ -29,6 +31,10 @@ polyline { fill: none; stroke-linecap: round }
 .sugar { fill: none; stroke: white; stroke-width: 2.2; stroke-dasharray: 0 5; stroke-linecap: round }
 .drift { fill: white }
 text { fill: var(--cocoa); font-size: 14px; font-weight: 700; text-anchor: middle }
+
+@media (max-width: 36rem) {
+  .gumdrop > *, .tag > * { scale: 1.3 }
+}
 
 @media (prefers-reduced-motion: no-preference) {
   .wasted .shade { animation: tempt 0.9s ease-in-out infinite alternate }

@@ -2,21 +2,22 @@
 import ../rules/frame { Bar }
 import ../rules/groups { Group }
 
-// Mint is kept for the group that's set.
-pub type Tint = bare | mint | rose | sky | lemon | lilac | berry | indigo | lime
+// Mint is kept for the group that's set. A house that stands is decorated in place of any tint.
+pub type Tint = bare | decorated | mint | rose | sky | lemon | lilac | berry | indigo | lime
 
 const moving_tints: List<Tint> = [:rose, :sky, :lemon, :lilac, :berry, :indigo, :lime]
 
 pub type Tints { groups: List<(Group, Tint)> }
 
 // A group's first bar picks its color, so it tends to keep that as other groups come and go.
-pub fn Tints.new(groups: [Group]) -> Tints {
+pub fn Tints.new(groups: [Group], is_decorated: Bool) -> Tints {
+  set_tint = if is_decorated { Tint.decorated } else { Tint.mint }
   var tinted = List<(Group, Tint)>()
   for group in groups {
     first = (group.bars[0].from + group.bars[0].to) % 4
     choices = moving_tints[first..] + moving_tints[..first]
     unused = choices.first_where(choice => tinted.all(((_, used)) => used != choice))
-    tinted.push((group, if group.is_set { :mint } else { unused else choices[0] }))
+    tinted.push((group, if group.is_set { set_tint } else { unused else choices[0] }))
   }
 
   Tints { groups: tinted }
