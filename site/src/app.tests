@@ -204,3 +204,36 @@ test "on a phone, the board and its main button fit on the screen together" {
   expect tab.bounding_box(css("#board")).y > -1.0 and button.y + button.height <= 640.0
   expect not tab.overflows_horizontally(css("html"))
 }
+
+test "the window in a brace's way is marked before the brace is piped" {
+  tab = open_tab("/")
+  click_at(tab, 229.0, 556.0)
+  point(tab, 577.0, 563.0)
+  expect tab.count(css(".nozzle.refused")) == 1
+  expect tab.count(css(".window.in-way")) == 1 and tab.count(css(".window.in-way .door")) == 1
+}
+
+test "two taps of a finger pipe just one brace, and a tap on it nibbles it" {
+  tab = open_tab("/")
+  tab.tap("Gumdrop A")
+  tab.tap("Gumdrop D")
+  expect figures(tab) == "1 free motion | 39 cm of icing left" and tab.count(css(".nozzle")) == 0
+  tab.tap("Nibble brace AD")
+  expect figures(tab) == "2 free motions | 80 cm of icing left"
+}
+
+test "the largest house sags, and a smaller one can be opened in the middle of that" {
+  tab = open_tab("/")
+  tab.click("Nutcracker Hall")
+  pipe(tab, "DH GK GL JO LQ OR PT")
+  tab.click("Let go")
+  wait(2s)
+  tab.click("The Sliding Roof")
+  wait(4s)
+  expect tab.is_visible("Let go") and line_of(tab, "EF") == "309.0,165.0 487.0,173.0"
+}
+
+test "random clicks and keys never break the page" {
+  set_time_limit(120s)
+  open_tab("/").run_random_steps(60)
+}

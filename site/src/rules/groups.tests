@@ -1,4 +1,6 @@
+import ./bracing { Bracing }
 import ./house { bars_named, name_of }
+import ./houses { houses }
 import ./samples { cottage, cottage_with }
 
 fn groups_with(braces: Str) -> List<Text> {
@@ -33,4 +35,22 @@ test "groups join up" {
   expect groups_with("FH") == ["DE DG EF EH FH GH"]
   expect groups_with("FH DH") == ["DE DG DH EF EH FH GH"]
   expect groups_with("FH AE") == ["set: AD AE BE CF DE DG EF EH FH GH"]
+}
+
+test "two bars share a group just if no distance between their ends can change" (
+  number: u8,
+  ends: List<(u8, u8)>,
+  pick: u8,
+) {
+  set_time_limit(120s)
+  house = houses[number % houses.size]
+  size = house.joints.size
+  braces = ends.map(((one, other)) => Bar(one % size, other % size))
+  freedom = Bracing.with_braces(house, braces).freedom
+  picked = freedom.bars[pick % freedom.bars.size]
+  group = rigid_groups(freedom).first_where(group => group.bars.has(picked))?.bars else [picked]
+  for bar in freedom.bars {
+    spans = [bar.from, bar.to].flat_map(end => [Bar(picked.from, end), Bar(picked.to, end)])
+    expect group.has(bar) == spans.all(span => freedom.holds(span))
+  }
 }
