@@ -41,7 +41,7 @@ pub fn Bracing.new(house: House) -> Bracing {
   claim result.house == house and result.braces.is_empty()
 
   bare = Freedom(house.joints).with_bars(house.sticks)
-  Bracing { house, braces: [], bare, freedom: bare }
+  Bracing { house: copy house, braces: [], bare, freedom: bare }
 }
 
 // Pipes each of these braces that the rules allow. They may have been saved by an older page.

@@ -12,7 +12,9 @@ pub fn hint_for(bracing: Bracing) -> Hint {
   }
 
   strays = bracing.braces.filter(brace => not bracing.house.recipe.has(brace))
-  :nibble(strays.first_where(stray => is_only_mistake(stray, bracing)) else strays[strays.size - 1])
+  :nibble(
+    strays.first_where(stray => is_only_mistake(stray, copy bracing)) else strays[strays.size - 1]
+  )
 }
 
 fn is_only_mistake(stray: Bar, take bracing: Bracing) -> Bool {
