@@ -22,17 +22,12 @@ pub fn Freedom.new(joints: [Joint]) -> Freedom {
     if not joints[handle / 2].is_stuck { modes.push(Mode.single(handle, 2 * joints.size)) }
   }
 
-  proof basis.singles_are_a_basis(modes, joints)
   Freedom { joints, bars: [], modes }
 }
 
 // The number of independent motions.
 pub fn Freedom.count(self) -> Size {
   claim (result == 0) == is_rigid(@joints, @bars)
-
-  prove if @modes.size > 0 {
-    @modes[0].motion().is_free(@joints, @bars) and @modes[0].motion().speed(@modes[0].handle) != 0
-  }
 
   @modes.size
 }
@@ -79,6 +74,8 @@ pub fn Freedom.with_bar(self, bar: Bar) -> Freedom {
   var modes = List<Mode>()
   for at, mode in @modes {
     invariant modes.size == if at > pivot { at - 1 } else { at }
+
+    // Each mode so far is an old one, with its stretch canceled.
     invariant basis.are_balanced(modes, @modes, pivot, @joints, bar)
 
     if at != pivot { modes.push(mode.balanced_by(@modes[pivot], @joints, bar)) }
@@ -94,7 +91,6 @@ pub fn Freedom.with_bars(self, bars: [Bar]) -> Freedom {
 
   var freedom = self
   for at, bar in bars {
-    invariant freedom.joints == @joints and freedom.bars == @bars + bars[..at]
     invariant @count() - at <= freedom.count() <= @count()
 
     freedom = freedom.with_bar(bar)

@@ -51,14 +51,6 @@ spec fn is_single(mode: Mode, joints: [Joint]) -> Bool {
     and every at in 0..2 * joints.size { mode.motion().speed(at) == Int(at == mode.handle) }
 }
 
-pub proof fn singles_are_a_basis(modes: [Mode], joints: [Joint]) {
-  require are_singles(modes, joints, 2 * joints.size)
-  claim is_basis(modes, joints, [])
-
-  prove are_free(modes, joints, [])
-  prove have_own_handles(modes)
-}
-
 // What's left of a motion when enough of a mode is taken out to bring that mode's handle to rest.
 spec fn without_mode(motion: Motion, mode: Mode) -> Motion {
   mix(mode.motion().speed(mode.handle), motion, motion.speed(mode.handle), mode.motion())
@@ -125,9 +117,7 @@ proof fn take_out_each_mode(
   claim motion.stretch(joints, bar) == 0
   decreases left
 
-  if left == 0 {
-    stillness_stretches_nothing(motion, joints, bar)
-  } else {
+  if left > 0 {
     taking_out_a_mode(modes, joints, bars, bar, motion, left - 1)
     take_out_each_mode(modes, joints, bars, bar, without_mode(motion, modes[left - 1]), left - 1)
   }
@@ -194,7 +184,6 @@ pub proof fn elimination_keeps_a_basis(
       if i > pivot { modes[i].handle == after[i - 1].handle }
     }
 
-    prove (bars + [bar])[bars.size] == bar
     the_bar_holds_the_pivot(modes, pivot, joints, bars, bar, motion)
   }
 }
@@ -235,8 +224,6 @@ proof fn the_bar_holds_the_pivot(
   claim motion.is_still()
 
   taking_out_a_mode(modes, joints, bars, bar, motion, pivot)
-  prove rests_from(0, modes, without_mode(motion, modes[pivot]))
   stillness_stretches_nothing(without_mode(motion, modes[pivot]), joints, bar)
   prove motion.speed(modes[pivot].handle) == 0
-  prove rests_from(0, modes, motion)
 }

@@ -31,6 +31,7 @@ pub proof fn stretches_mix(
   claim scale * mixed.stretch(joints, bar)
     == a * u.stretch(joints, bar) - b * v.stretch(joints, bar)
 
+  // A stretch is made of four speeds, and each of those mixes.
   prove scale * mixed.speed(2 * bar.to) == a * u.speed(2 * bar.to) - b * v.speed(2 * bar.to)
   prove scale * mixed.speed(2 * bar.to + 1)
     == a * u.speed(2 * bar.to + 1) - b * v.speed(2 * bar.to + 1)
