@@ -237,3 +237,27 @@ test "random clicks and keys never break the page" {
   set_time_limit(120s)
   open_tab("/").run_random_steps(60)
 }
+
+test "windows are drawn where the rules have them" {
+  tab = open_tab("/")
+  wait(4s)
+  expect tab.attribute(css(".window:has(.door)"), "transform")
+    == "matrix(1.000 0.000 0.000 1.000 400.000 520.000)"
+  expect tab.attribute(css(".window:has(circle.glass)"), "transform")
+    == "matrix(1.000 0.000 0.000 1.000 400.000 288.000)"
+}
+
+test "the bag's gauge shows the share that's left" {
+  tab = open_tab("/")
+  pipe(tab, "CF")
+  expect tab.count(css(".bag span[style*='61%']")) == 1
+}
+
+test "a second finger on another gumdrop pipes nothing" {
+  tab = open_tab("/")
+  tab.finger_down(css("#board"), 229.0, 556.0)
+  tab.finger_down(css("#board"), 574.0, 328.0, finger: 2)
+  tab.finger_up(finger: 2)
+  tab.finger_up()
+  expect figures(tab) == "2 free motions | 80 cm of icing left"
+}

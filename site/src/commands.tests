@@ -46,3 +46,11 @@ test "G lets go, and calls off a brace that's half piped" {
   tab.press("g")
   expect tab.is_visible("Keep piping") and tab.count(css(".nozzle")) == 0
 }
+
+test "choosing the house that's already open keeps its undo" {
+  tab = open_tab("/")
+  pipe(tab, "AD")
+  tab.click(css("nav [aria-current=true]"))
+  tab.click("Undo")
+  expect figures(tab) == "2 free motions | 80 cm of icing left"
+}
