@@ -1,7 +1,7 @@
 // Works out all the ways in which a frame can move, by Gaussian elimination, one bar at a time.
 import ./frame { Bar, Joint }
 import ./mode { Mode }
-import ./motion { is_rigid, stops_nothing }
+import ./motion { is_rigid, stays_put, stops_nothing }
 import ./proofs/basis
 
 pub type Freedom {
@@ -32,7 +32,12 @@ pub fn Freedom.count(self) -> Size {
   @modes.size
 }
 
-pub fn Freedom.can_move(self, joint: Size) -> Bool { @modes.any(mode => mode.moves(joint)) }
+pub fn Freedom.can_move(self, joint: Size) -> Bool {
+  claim result == not stays_put(@joints, @bars, joint)
+
+  proof basis.modes_show_what_moves(@modes, @joints, @bars, joint)
+  @modes.any(mode => mode.moves(joint))
+}
 
 pub fn Freedom.turn_together(self, one: Bar, other: Bar) -> Bool {
   one_scale = one.segment(@joints).length_squared()

@@ -25,6 +25,8 @@ pub fn Mode.single(handle: Size, size: Size) -> Mode {
 }
 
 pub fn Mode.moves(self, joint: Size) -> Bool {
+  claim result == @motion().moves(joint)
+
   not (@speeds[2 * joint].is_zero() and @speeds[2 * joint + 1].is_zero())
 }
 

@@ -30,6 +30,17 @@ pub spec fn Motion.is_free(self, joints: [Joint], bars: [Bar]) -> Bool {
     and every bar in bars { @stretch(joints, bar) == 0 }
 }
 
+pub spec fn Motion.moves(self, joint: Int) -> Bool {
+  @speed(2 * joint) != 0 or @speed(2 * joint + 1) != 0
+}
+
+// This joint can't move while every bar keeps its length.
+pub spec fn stays_put(joints: [Joint], bars: [Bar], joint: Int) -> Bool {
+  every motion: Motion {
+    if motion.is_free(joints, bars) { not motion.moves(joint) }
+  }
+}
+
 // No joint can move while every bar keeps its length.
 pub spec fn is_rigid(joints: [Joint], bars: [Bar]) -> Bool {
   every motion: Motion {

@@ -1,7 +1,7 @@
 // Why a frame's modes account for every motion that it has, and go on doing so as bars are added.
 import ../frame { Bar, Joint }
 import ../mode { Mode }
-import ../motion { Motion, stops_nothing }
+import ../motion { Motion, stays_put, stops_nothing }
 import ./mixing { is_balanced, mix, mix_is_free, stretches_mix }
 
 // Each mode is a free motion, none is a mix of the others, and there's no motion that they miss.
@@ -120,6 +120,42 @@ proof fn take_out_each_mode(
   if left > 0 {
     taking_out_a_mode(modes, joints, bars, bar, motion, left - 1)
     take_out_each_mode(modes, joints, bars, bar, without_mode(motion, modes[left - 1]), left - 1)
+  }
+}
+
+// A joint that no mode moves isn't moved by any free motion.
+pub proof fn modes_show_what_moves(modes: [Mode], joints: [Joint], bars: [Bar], joint: Int) {
+  require is_basis(modes, joints, bars)
+  claim stays_put(joints, bars, joint) == every mode in modes { not mode.motion().moves(joint) }
+
+  if every mode in modes { not mode.motion().moves(joint) } {
+    prove every motion: Motion {
+      if motion.is_free(joints, bars) { not motion.moves(joint) }
+    } by {
+      speed_comes_from_modes(modes, joints, bars, 2 * joint, motion, modes.size)
+      speed_comes_from_modes(modes, joints, bars, 2 * joint + 1, motion, modes.size)
+    }
+  }
+}
+
+// Taking the modes out one at a time never changes whether a speed that they all lack is 0.
+proof fn speed_comes_from_modes(
+  modes: [Mode],
+  joints: [Joint],
+  bars: [Bar],
+  at: Int,
+  motion: Motion,
+  left: Int,
+) {
+  require is_basis(modes, joints, bars), motion.is_free(joints, bars)
+  require every i in 0..modes.size { modes[i].motion().speed(at) == 0 }
+  require 0 <= left <= modes.size, rests_from(left, modes, motion)
+  claim motion.speed(at) == 0
+  decreases left
+
+  if left > 0 {
+    taking_out_a_mode(modes, joints, bars, Bar(0, 0), motion, left - 1)  // Any bar will do.
+    speed_comes_from_modes(modes, joints, bars, at, without_mode(motion, modes[left - 1]), left - 1)
   }
 }
 
