@@ -2,7 +2,7 @@
 import ./frame { Bar }
 import ./freedom { Freedom }
 import ./house { House }
-import ./motion { Motion, is_rigid, stops_nothing }
+import ./motion { Motion, is_rigid, motion_count, stops_nothing }
 
 pub type Refusal =
   | one_gumdrop
@@ -56,9 +56,18 @@ pub fn Bracing.with_braces(house: House, braces: [Bar]) -> Bracing {
   bracing
 }
 
-pub fn Bracing.free_motions(self) -> Size { @freedom.count() }
+pub fn Bracing.free_motions(self) -> Size {
+  // The count is the true one, however the house came by its braces.
+  claim result == motion_count(@house.joints, @house.sticks + @braces)
 
-pub fn Bracing.fewest_braces(self) -> Size { @bare.count() }
+  @freedom.count()
+}
+
+pub fn Bracing.fewest_braces(self) -> Size {
+  claim result == motion_count(@house.joints, @house.sticks)
+
+  @bare.count()
+}
 
 pub fn Bracing.icing_used(self) -> Int { @braces.sum(brace => @house.cost(brace)) }
 

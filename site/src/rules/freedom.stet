@@ -1,8 +1,9 @@
 // Works out all the ways in which a frame can move, by Gaussian elimination, one bar at a time.
 import ./frame { Bar, Joint }
 import ./mode { Mode }
-import ./motion { is_rigid, stays_put, stops_nothing }
+import ./motion { is_rigid, motion_count, needs_holding, stays_put, stops_nothing }
 import ./proofs/basis
+import ./proofs/counting
 
 pub type Freedom {
   pub readonly joints: List<Joint>,
@@ -10,6 +11,7 @@ pub type Freedom {
   modes: List<Mode>,
 }
   claim basis.is_basis(@modes, @joints, @bars)
+  claim @modes.size == motion_count(@joints, @bars)
 
 // With no bars, each loose joint can go across or down by itself.
 pub fn Freedom.new(joints: [Joint]) -> Freedom {
@@ -18,7 +20,9 @@ pub fn Freedom.new(joints: [Joint]) -> Freedom {
   var modes = List<Mode>()
   for handle in 0..2 * joints.size {
     invariant basis.are_singles(modes, joints, handle)
+    invariant modes.size == range_list(0, handle).count(at => needs_holding(joints, [], at))
 
+    proof counting.a_loose_speed_needs_holding(joints, handle)
     if not joints[handle / 2].is_stuck { modes.push(Mode.single(handle, 2 * joints.size)) }
   }
 
@@ -27,6 +31,7 @@ pub fn Freedom.new(joints: [Joint]) -> Freedom {
 
 // The number of independent motions.
 pub fn Freedom.count(self) -> Size {
+  claim result == motion_count(@joints, @bars)
   claim (result == 0) == is_rigid(@joints, @bars)
 
   @modes.size
@@ -74,6 +79,7 @@ pub fn Freedom.with_bar(self, bar: Bar) -> Freedom {
   claim result.joints == @joints and result.bars == @bars + [bar]
   claim result.count() == if stops_nothing(@joints, @bars, bar) { @count() } else { @count() - 1 }
 
+  proof counting.a_bar_stops_one_motion_or_none(@joints, @bars, bar)
   bars = copy @bars + [bar]
   pivot = @first_to_stretch(bar) else return Freedom { ..copy self, bars }
   var modes = List<Mode>()

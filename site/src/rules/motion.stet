@@ -54,3 +54,22 @@ pub spec fn stops_nothing(joints: [Joint], bars: [Bar], extra: Bar) -> Bool {
     if motion.is_free(joints, bars) { motion.stretch(joints, extra) == 0 }
   }
 }
+
+// The number of independent motions. Go through the speeds from last to first, holding each still.
+// This is how many of them weren't still already.
+pub spec fn motion_count(joints: [Joint], bars: [Bar]) -> Int {
+  range_list(0, 2 * joints.size).count(at => needs_holding(joints, bars, at))
+}
+
+pub spec fn needs_holding(joints: [Joint], bars: [Bar], at: Int) -> Bool {
+  any motion: Motion { motion.is_free(joints, bars) and motion.ends_at(at) }
+}
+
+// This is the last of its speeds that isn't 0.
+pub spec fn Motion.ends_at(self, at: Int) -> Bool { @speed(at) != 0 and @is_still_from(at + 1) }
+
+pub spec fn Motion.is_still_from(self, first: Int) -> Bool {
+  every at in 0..@speeds.size {
+    if at >= first { @speed(at) == 0 }
+  }
+}
