@@ -2,7 +2,8 @@
 import ./frame { Bar }
 import ./freedom { Freedom }
 import ./house { House }
-import ./motion { Motion, is_rigid, motion_count, stops_nothing }
+import ./motion { Motion, is_rigid, is_spare, motion_count, stops_nothing }
+import ./proofs/counting
 
 pub type Refusal =
   | one_gumdrop
@@ -87,7 +88,7 @@ pub fn Bracing.is_wasted(self, at: Size) -> Bool {
   require at < @braces.size
 
   // A brace is called wasted just if removing it frees no motion.
-  claim result == stops_nothing(@house.joints, @house.sticks + @braces.without(at), @braces[at])
+  claim result == is_spare(@house.joints, @house.sticks, @braces, at)
 
   @bare.with_bars(all_but(at, @braces)).holds(@braces[at])
 }
@@ -95,7 +96,7 @@ pub fn Bracing.is_wasted(self, at: Size) -> Bool {
 pub fn Bracing.wasted(self) -> List<Bar> {
   claim result
     == range_list(0, @braces.size)
-      .filter(at => stops_nothing(@house.joints, @house.sticks + @braces.without(at), @braces[at]))
+      .filter(at => is_spare(@house.joints, @house.sticks, @braces, at))
       .map(at => @braces[at])
 
   var wasted = List<Bar>()
@@ -125,6 +126,10 @@ pub fn Bracing.refusal(self, brace: Bar) -> Refusal? {
 pub fn Bracing.pipe(edit self, brace: Bar) fails Refusal {
   // The count of free motions never rises when a brace is added.
   claim @free_motions() <= old @free_motions()
+
+  // It falls by one, unless the brace is refused or stops nothing.
+  spec is_idle = old stops_nothing(@house.joints, @house.sticks + @braces, brace)
+  claim @free_motions() == old @free_motions() - Int(succeeds and not is_idle)
   claim @house == old @house
   claim succeeds == (old @refusal(brace) is none)
   claim if fails { identical(self, old self) } else { @braces == old @braces + [brace] }
@@ -141,6 +146,11 @@ pub fn Bracing.nibble(edit self, at: Size) {
   // Someone who nibbles a brace that the page calls wasted never brings their house down.
   claim if old @passes() and old @is_wasted(at) { @passes() }
 
+  // In any house, nibbling a wasted brace leaves the count as it was. Any other frees one motion.
+  spec was_spare = old is_spare(@house.joints, @house.sticks, @braces, at)
+  claim @free_motions() == old @free_motions() + Int(not was_spare)
+
+  proof counting.removing_a_brace(@house.joints, @house.sticks, @braces, at)
   _ = @braces.remove(at)
   @freedom = @bare.with_bars(@braces)
 }

@@ -42,3 +42,12 @@ test "braces that do one job are all wasted, until one of them is nibbled" {
 test "a brace can be wasted in a house that still moves" {
   expect cottage_with("AB DH").wasted() == bars_named("AB")
 }
+
+test "in a house that still moves, nibbling a wasted brace frees nothing, and the other frees one" {
+  var bracing = cottage_with("DH FH")
+  expect bracing.free_motions() == 1 and bracing.wasted() == bars_named("DH FH")
+  bracing.nibble(each(0, 1))
+  expect bracing.free_motions() == 1 and bracing.wasted().is_empty()
+  bracing.nibble(0)
+  expect bracing.free_motions() == 2
+}

@@ -55,6 +55,11 @@ pub spec fn stops_nothing(joints: [Joint], bars: [Bar], extra: Bar) -> Bool {
   }
 }
 
+// Removing this brace would free no motion.
+pub spec fn is_spare(joints: [Joint], sticks: [Bar], braces: [Bar], at: Int) -> Bool {
+  0 <= at < braces.size and stops_nothing(joints, sticks + braces.without(at), braces[at])
+}
+
 // The number of independent motions. Go through the speeds from last to first, holding each still.
 // This is how many of them weren't still already.
 pub spec fn motion_count(joints: [Joint], bars: [Bar]) -> Int {

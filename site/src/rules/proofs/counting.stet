@@ -1,6 +1,6 @@
 // What one more bar does to the count of free motions, however that count is worked out.
 import ../frame { Bar, Joint }
-import ../motion { Motion, motion_count, needs_holding, stops_nothing }
+import ../motion { Motion, is_spare, motion_count, needs_holding, stops_nothing }
 import ./mixing { mix, mix_is_free, stretches_mix }
 
 pub proof fn a_loose_speed_needs_holding(joints: [Joint], at: Int) {
@@ -45,7 +45,18 @@ pub proof fn a_bar_stops_one_motion_or_none(joints: [Joint], bars: [Bar], bar: B
   }
 }
 
-pub proof fn order_is_ignored(joints: [Joint], bars: [Bar], others: [Bar]) {
+pub proof fn removing_a_brace(joints: [Joint], sticks: [Bar], braces: [Bar], at: Int) {
+  require 0 <= at < braces.size
+
+  spec rest = sticks + braces.without(at)
+  claim motion_count(joints, rest)
+    == motion_count(joints, sticks + braces) + Int(not is_spare(joints, sticks, braces, at))
+
+  a_bar_stops_one_motion_or_none(joints, rest, braces[at])
+  order_is_ignored(joints, sticks + braces, rest + [braces[at]])
+}
+
+proof fn order_is_ignored(joints: [Joint], bars: [Bar], others: [Bar]) {
   require every bar in bars { others.has(bar) }
   require every bar in others { bars.has(bar) }
   claim motion_count(joints, bars) == motion_count(joints, others)
