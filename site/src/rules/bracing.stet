@@ -2,7 +2,7 @@
 import ./frame { Bar }
 import ./freedom { Freedom }
 import ./house { House }
-import ./motion { Motion, is_rigid, is_spare, motion_count, stops_nothing }
+import ./motion { Motion, is_rigid, is_spare, motion_count, stops_nothing, wastes_nothing }
 import ./proofs/counting
 
 pub type Refusal =
@@ -98,6 +98,7 @@ pub fn Bracing.wasted(self) -> List<Bar> {
     == range_list(0, @braces.size)
       .filter(at => is_spare(@house.joints, @house.sticks, @braces, at))
       .map(at => @braces[at])
+  claim result.is_empty() == wastes_nothing(@house.joints, @house.sticks, @braces)
 
   var wasted = List<Bar>()
   for at, brace in @braces {

@@ -60,6 +60,10 @@ pub spec fn is_spare(joints: [Joint], sticks: [Bar], braces: [Bar], at: Int) -> 
   0 <= at < braces.size and stops_nothing(joints, sticks + braces.without(at), braces[at])
 }
 
+pub spec fn wastes_nothing(joints: [Joint], sticks: [Bar], braces: [Bar]) -> Bool {
+  every at in 0..braces.size { not is_spare(joints, sticks, braces, at) }
+}
+
 // The number of independent motions. Go through the speeds from last to first, holding each still.
 // This is how many of them weren't still already.
 pub spec fn motion_count(joints: [Joint], bars: [Bar]) -> Int {
