@@ -27,6 +27,11 @@ pub type Bracing {
   claim every brace in @braces { brace.to < @house.joints.size }
   // The bag is never overdrawn.
   claim @braces.sum(brace => @house.cost(brace)) <= @house.bag
+  // Each brace joins two gumdrops that no stick does, and runs over no other gumdrop.
+  claim every brace in @braces { brace.from != brace.to and not @house.sticks.has(brace) }
+  claim every brace in @braces {
+    every joint in 0..@house.joints.size { not @house.runs_over(brace, joint) }
+  }
   // No brace covers a window, crosses another brace, or is piped twice.
   claim every brace in @braces {
     every window in @house.windows { not window.blocks(brace.segment(@house.joints)) }
@@ -47,8 +52,18 @@ pub fn Bracing.new(house: House) -> Bracing {
 
 // Pipes each of these braces that the rules allow. They may have been saved by an older page.
 pub fn Bracing.with_braces(house: House, braces: [Bar]) -> Bracing {
+  claim result.house == house
+  claim every brace in result.braces { braces.has(brace) }
+
+  // Icing that was piped by the rules all comes back.
+  spec are_legal = every at, brace in braces { is_legal(house, braces[..at], brace) }
+  claim if are_legal { result.braces == braces }
+
   var bracing = Bracing(house)
-  for brace in braces {
+  for at, brace in braces {
+    invariant bracing.house == house
+    invariant if are_legal { bracing.braces == braces[..at] }
+
     if brace.to < house.joints.size {
       bracing.pipe(brace) catch _ { continue }
     }
@@ -108,8 +123,36 @@ pub fn Bracing.wasted(self) -> List<Bar> {
   wasted
 }
 
+// Whether the rules let this brace join those that have been piped.
+pub spec fn is_legal(house: House, piped: [Bar], brace: Bar) -> Bool {
+  brace.from < brace.to < house.joints.size
+    and (every other in piped { other.to < house.joints.size })
+    and not house.sticks.has(brace)
+    and (every window in house.windows { not window.blocks(brace.segment(house.joints)) })
+    and (every joint in 0..house.joints.size { not house.runs_over(brace, joint) })
+    and (every other in piped { other != brace and not house.are_crossed(other, brace) })
+    and piped.sum(other => house.cost(other)) + house.cost(brace) <= house.bag
+}
+
+pub spec fn Refusal.is_true_of(self, brace: Bar, house: House, piped: [Bar]) -> Bool {
+  match self {
+    :one_gumdrop => brace.from == brace.to
+    :on_a_stick => house.sticks.has(brace)
+    :already_piped => piped.has(brace)
+    :window_in_way(at) =>
+      at < house.windows.size and house.windows[at].blocks(brace.segment(house.joints))
+    :gumdrop_in_way(joint) => house.runs_over(brace, joint)
+    :icing_in_way(other) => piped.has(other) and house.are_crossed(other, brace)
+    :bag_too_low => piped.sum(other => house.cost(other)) + house.cost(brace) > house.bag
+  }
+}
+
 pub fn Bracing.refusal(self, brace: Bar) -> Refusal? {
   require brace.to < @house.joints.size
+
+  // Every legal brace is accepted, and any other is refused for a reason that's true.
+  claim (result is none) == is_legal(@house, @braces, brace)
+  claim if result is some(reason) { reason.is_true_of(brace, @house, @braces) }
 
   if brace.from == brace.to { return :one_gumdrop }
   if @house.sticks.has(brace) { return :on_a_stick }
@@ -133,6 +176,7 @@ pub fn Bracing.pipe(edit self, brace: Bar) fails Refusal {
   claim @free_motions() == old @free_motions() - Int(succeeds and not is_idle)
   claim @house == old @house
   claim succeeds == (old @refusal(brace) is none)
+  claim succeeds == old is_legal(@house, @braces, brace)
   claim if fails { identical(self, old self) } else { @braces == old @braces + [brace] }
 
   if @refusal(brace) is some(refusal) { fail refusal }

@@ -45,6 +45,13 @@ pub fn House.window_in_way(self, brace: Bar) -> Size? {
   @windows.find_where(window => window.blocks(brace.segment(@joints)))
 }
 
+pub spec fn House.runs_over(self, brace: Bar, joint: Int) -> Bool {
+  0 <= joint < @joints.size
+    and joint != brace.from
+    and joint != brace.to
+    and brace.segment(@joints).touches_disc(@joints[joint].at, gumdrop_clearance)
+}
+
 pub fn House.gumdrop_in_way(self, brace: Bar) -> Size? {
   segment = brace.segment(@joints)
   for at, joint in @joints {
