@@ -1,5 +1,8 @@
 // Plane geometry in whole millimeters, so that no answer depends on rounding. As in SVG, y grows
 // downward.
+import ./contact { enters_box, enters_disc }
+import ./proofs/boxes
+import ./proofs/discs
 
 pub const board_width = 800
 pub const board_height = 640
@@ -32,6 +35,9 @@ pub fn Segment.crosses(self, other: Segment) -> Bool {
 }
 
 pub fn Segment.touches_disc(self, center: Point, radius: Millimeters) -> Bool {
+  claim result == enters_disc(self, center, radius)
+
+  proof discs.the_nearest_place_decides(self, center, radius)
   reach = radius * radius
   along = (center.x - @start.x) * (@end.x - @start.x) + (center.y - @start.y) * (@end.y - @start.y)
   if along <= 0 { return center.distance_squared(@start) <= reach }
@@ -48,6 +54,9 @@ pub fn Segment.touches_box(
   half_width: Millimeters,
   half_height: Millimeters,
 ) -> Bool {
+  claim result == enters_box(self, center, half_width, half_height)
+
+  proof boxes.three_gaps_decide(self, center, half_width, half_height)
   (run, rise) = ((@end.x - @start.x).abs(), (@end.y - @start.y).abs())
   (@start.x + @end.x - 2 * center.x).abs() <= run + 2 * half_width
     and (@start.y + @end.y - 2 * center.y).abs() <= rise + 2 * half_height
