@@ -12,5 +12,8 @@ pub fn Bar.new(one: Size, other: Size) -> Bar { Bar { from: min(one, other), to:
 pub fn Bar.ends_at(self, joint: Int) -> Bool { @from == joint or @to == joint }
 
 pub fn Bar.segment(self, joints: [Joint]) -> Segment {
+  // The claims about what's in a brace's way all call this, so they wouldn't notice a slip here.
+  claim result.start == joints[@from].at and result.end == joints[@to].at
+
   Segment { start: joints[@from].at, end: joints[@to].at }
 }

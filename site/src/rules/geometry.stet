@@ -1,7 +1,8 @@
 // Plane geometry in whole millimeters, so that no answer depends on rounding. As in SVG, y grows
 // downward.
-import ./contact { enters_box, enters_disc }
+import ./contact { are_crossing, enters_box, enters_disc }
 import ./proofs/boxes
+import ./proofs/crossings
 import ./proofs/discs
 
 pub const board_width = 800
@@ -31,6 +32,9 @@ fn Segment.separates_ends_of(self, other: Segment) -> Bool {
 
 // Two segments that only meet at an end don't cross.
 pub fn Segment.crosses(self, other: Segment) -> Bool {
+  claim result == are_crossing(self, other)
+
+  proof crossings.opposite_sides_decide(self, other)
   @separates_ends_of(other) and other.separates_ends_of(self)
 }
 

@@ -1,4 +1,5 @@
 // A house is a puzzle as it comes out of the oven, before any icing.
+import ./contact { are_crossing, enters_box, enters_disc }
 import ./frame { Bar, Joint }
 import ./geometry { Millimeters, Point, Segment }
 
@@ -11,6 +12,11 @@ pub type Shape = round | square | door
 pub data Opening { shape: Shape, center: Point, half_width: Millimeters, half_height: Millimeters }
 
 pub fn Opening.blocks(self, segment: Segment) -> Bool {
+  claim if @shape == :round { result == enters_disc(segment, @center, @half_width) }
+  claim if @shape != :round {
+    result == enters_box(segment, @center, @half_width, @half_height)
+  }
+
   match @shape {
     :round => segment.touches_disc(@center, @half_width)
     :square | :door => segment.touches_box(@center, @half_width, @half_height)
@@ -36,6 +42,12 @@ pub data House {
 
 // The icing that a brace takes, to the nearest centimeter.
 pub fn House.cost(self, brace: Bar) -> Size {
+  // The brace is at most 5 mm shorter than what it's charged for, and less than 5 mm longer.
+  spec run = @joints[brace.to].at.x - @joints[brace.from].at.x
+  spec rise = @joints[brace.to].at.y - @joints[brace.from].at.y
+  claim result == 0 or (10 * result - 5) * (10 * result - 5) <= run * run + rise * rise
+  claim run * run + rise * rise < (10 * result + 5) * (10 * result + 5)
+
   (brace.segment(@joints).length_squared().isqrt() + 5) / 10
 }
 
@@ -49,7 +61,7 @@ pub spec fn House.runs_over(self, brace: Bar, joint: Int) -> Bool {
   0 <= joint < @joints.size
     and joint != brace.from
     and joint != brace.to
-    and brace.segment(@joints).touches_disc(@joints[joint].at, gumdrop_clearance)
+    and enters_disc(brace.segment(@joints), @joints[joint].at, gumdrop_clearance)
 }
 
 pub fn House.gumdrop_in_way(self, brace: Bar) -> Size? {
@@ -62,6 +74,8 @@ pub fn House.gumdrop_in_way(self, brace: Bar) -> Size? {
 }
 
 pub fn House.are_crossed(self, one: Bar, other: Bar) -> Bool {
+  claim result == are_crossing(one.segment(@joints), other.segment(@joints))
+
   one.segment(@joints).crosses(other.segment(@joints))
 }
 
