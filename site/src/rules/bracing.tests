@@ -1,4 +1,6 @@
 import ./house { bars_named }
+import ./houses { houses }
+import ./referee { Referee, every_pair }
 import ./samples { bar, cottage_with }
 
 test "a house passes once its last motion is stopped" {
@@ -50,4 +52,33 @@ test "in a house that still moves, nibbling a wasted brace frees nothing, and th
   expect bracing.free_motions() == 1 and bracing.wasted().is_empty()
   bracing.nibble(0)
   expect bracing.free_motions() == 2
+}
+
+// Apart from the bag, no rule is about more than two braces.
+test "in each house, bare or with any one brace, just what the referee allows is accepted" {
+  set_time_limit(120s)
+  house = houses[each(0..houses.size)]
+  (bare, pairs) = (Bracing(house), every_pair(house))
+  legal = Referee { house }.legal_braces()
+  expect pairs.filter(brace => bare.refusal(brace) is none) == legal
+  for first in legal {
+    var bracing = copy bare
+    bracing.pipe(first)
+    referee = Referee { house, braces: [first] }
+    expect bracing.icing_used() == referee.icing_used()
+    expect pairs.filter(brace => bracing.refusal(brace) is none) == referee.legal_braces()
+  }
+}
+
+// The claims can't show that motion.stet has the right definitions, but this can.
+test "the referee agrees on the count, the wasted braces and what moves" (picks: List<u8>) {
+  set_time_limit(120s)
+  house = houses[each(0..houses.size)]
+  referee = Referee.picking(house, picks)
+  bracing = Bracing.with_braces(house, referee.braces)
+  expect bracing.braces == referee.braces
+  expect bracing.free_motions() == referee.free_motions()
+  expect bracing.wasted() == referee.wasted()
+  moving = referee.moving_joints()
+  for joint in 0..house.joints.size { expect bracing.freedom.can_move(joint) == moving.has(joint) }
 }

@@ -1,4 +1,4 @@
-// Tries every way to pipe a house, with arithmetic of its own that shares nothing with Freedom's.
+// Tries every way to pipe a house, by the referee's rules, which share nothing with Bracing's.
 //
 // The rules are about the first instant of a motion. That can mislead where bars line up by
 // coincidence: two sticks in a taut line can start to bend, but can't go on. So the survey pipes
@@ -6,12 +6,9 @@
 // parallelograms are still parallelograms. If the two always agree, no such coincidence can be
 // piped, and every motion that the page counts is one that can really be followed.
 import random
-import ./bracing { Bracing }
 import ./frame { Bar }
 import ./house { House, name_of }
-
-// The arithmetic is modulo this prime.
-const prime = 2_147_483_647
+import ./referee { Referee, cancel, do_touch, icing_for, places_in, prime, row_of }
 
 pub data Survey { least_icing: Int? = none, coincidences: List<Text> = [] }
 
@@ -19,11 +16,12 @@ pub data Survey { least_icing: Int? = none, coincidences: List<Text> = [] }
 data Choice { bar: Bar, cost: Int, row: List<Int>, twin_row: List<Int> }
 
 pub fn survey_of(house: House) -> Survey {
-  places = house.joints.map(joint => (Int(joint.at.x), Int(joint.at.y)))
+  places = places_in(house)
   twin = twin_of(house, places)
-  var choices = (house.sticks + legal_braces(house)).map(bar => Choice {
+  legal = Referee { house }.legal_braces().sorted_by(brace => -icing_for(house, brace))
+  var choices = (house.sticks + legal).map(bar => Choice {
     bar,
-    cost: house.cost(bar),
+    cost: icing_for(house, bar),
     row: row_of(house, places, bar),
     twin_row: row_of(house, twin, bar),
   })
@@ -43,13 +41,13 @@ pub fn survey_of(house: House) -> Survey {
 
 // A brace that stops no motion changes neither house, so only the others need to be tried.
 fn Survey.explore(edit self, house: House, braces: [Bar], choices: [Choice], motions: Int) {
-  used = braces.sum(brace => house.cost(brace))
+  used = braces.sum(brace => icing_for(house, brace))
   if motions == 0 { @least_icing = min(used, @least_icing else used) }
   for at, choice in choices {
     if not @stops_a_motion(choice, braces) { continue }
     left = house.bag - used - choice.cost
     rest = choices[at + 1..].filter_map(other => {
-      if other.cost > left or house.are_crossed(choice.bar, other.bar) { return none }
+      if other.cost > left or do_touch(house, choice.bar, other.bar) { return none }
       some(other.after(choice))
     })
 
@@ -64,18 +62,6 @@ fn Survey.stops_a_motion(edit self, choice: Choice, braces: [Bar]) -> Bool {
   }
 
   in_house and in_twin
-}
-
-fn legal_braces(house: House) -> List<Bar> {
-  bare = Bracing(house)
-  var braces = List<Bar>()
-  for to in 0..house.joints.size {
-    for from in 0..to {
-      if bare.refusal(Bar(from, to)) is none { braces.push(Bar(from, to)) }
-    }
-  }
-
-  braces.sorted_by(brace => -house.cost(brace))
 }
 
 fn twin_of(house: House, places: [(Int, Int)]) -> List<(Int, Int)> {
@@ -101,17 +87,6 @@ fn fourth_corner(places: [(Int, Int)], ring: [Size], at: Int) -> (Int, Int) {
   (next.0 + previous.0 - opposite.0, next.1 + previous.1 - opposite.1)
 }
 
-fn row_of(house: House, places: [(Int, Int)], bar: Bar) -> List<Int> {
-  var row = List.filled(2 * places.size, 0)
-  for (near, far) in [(bar.from, bar.to), (bar.to, bar.from)] {
-    if house.joints[near].is_stuck { continue }
-    row[2 * near] = (places[near].0 - places[far].0) % prime
-    row[2 * near + 1] = (places[near].1 - places[far].1) % prime
-  }
-
-  row
-}
-
 fn Choice.after(self, piped: Choice) -> Choice {
   Choice {
     bar: @bar,
@@ -119,10 +94,4 @@ fn Choice.after(self, piped: Choice) -> Choice {
     row: cancel(@row, piped.row),
     twin_row: cancel(@twin_row, piped.twin_row),
   }
-}
-
-fn cancel(row: [Int], pivot: [Int]) -> List<Int> {
-  lead = pivot.find_where(n => n != 0) else panic("a pivot isn't all zeros")
-  if row[lead] == 0 { return row }
-  List.filled_by(row.size, at => (row[at] * pivot[lead] - pivot[at] * row[lead]) % prime)
 }
