@@ -1,7 +1,9 @@
-import test_tabs { css, open_tab, wait }
+import test_tabs { BrowserTab, css, open_tab, wait }
 import ./playing { advice, bars_with, click_at, figures, line_of, pipe, point, text_of }
 import ./rules/houses { houses }
+import ./rules/referee { every_pair }
 import ./scene/tints { Tint }
+import ./watching { count_on, drawn_on, expect_truth_on }
 
 with test_tabs
 
@@ -233,9 +235,37 @@ test "the largest house sags, and a smaller one can be opened in the middle of t
   expect tab.is_visible("Let go") and line_of(tab, "EF") == "309.0,165.0 487.0,173.0"
 }
 
-test "random clicks and keys never break the page" {
-  set_time_limit(120s)
-  open_tab("/").run_random_steps(60)
+test "random clicks and keys never break the page, or its three rules" {
+  set_time_limit(240s)
+  tab = open_tab("/")
+
+  // Random steps seldom pipe a brace, so one run starts with some on every house.
+  if each(false, true) { ice_the_village(tab) }
+  var before = drawn_on(tab), count_before = count_on(tab)
+  for _ in 0..60 {
+    tab.run_random_steps(1)
+    (drawn, count) = (drawn_on(tab), count_on(tab))
+    expect_truth_on(tab, drawn)
+    if drawn.house == before.house and before.braces.all(brace => drawn.braces.has(brace)) {
+      expect count <= count_before
+    }
+
+    (before, count_before) = (drawn, count)
+  }
+}
+
+// Each house gets its recipe, or all but one brace of it, and then whatever else will fit.
+fn ice_the_village(tab: BrowserTab) {
+  var attempts = List<Text>()
+  for number, house in houses {
+    braces = house.recipe[number % 2..] + every_pair(house)
+    ends = braces.map(brace => "[{brace.from},{brace.to}]").join(",")
+    attempts.push("\"{house.name}\":\{\"braces\":[{ends}]}")
+  }
+
+  tab.store(:local, "icing-holds-it-up", `{"attempts":{` + attempts.join(",") + "}}")
+  tab.reload()
+  expect count_on(tab) == 0
 }
 
 test "windows are drawn where the rules have them" {

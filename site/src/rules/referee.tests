@@ -63,6 +63,16 @@ pub fn Referee.wasted(self) -> List<Bar> {
   @braces.filter(brace => @without(brace).free_motions() == motions)
 }
 
+// Whether it stands, whether it does so with no waste, and whether on as little icing as the recipe.
+pub fn Referee.goals(self) -> [Bool; 3] {
+  stands = @free_motions() == 0
+  [stands, stands and @wasted().is_empty(), stands and @excess_icing() <= 0]
+}
+
+pub fn Referee.excess_icing(self) -> Int {
+  @icing_used() - @house.recipe.sum(brace => icing_for(@house, brace))
+}
+
 // A gumdrop can move if sticking it down would stop a motion.
 pub fn Referee.moving_joints(self) -> List<Int> {
   motions = @free_motions()
