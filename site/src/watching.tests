@@ -30,7 +30,8 @@ pub fn expect_truth_on(tab: BrowserTab, referee: Referee) {
 
 fn expect_figures(tab: BrowserTab, referee: Referee) {
   (motions, left) = (referee.free_motions(), referee.house.bag - referee.icing_used())
-  expect figures(tab) == "{motions.with_noun("free motion", "free motions")} | {left} cm of icing left"
+  expect figures(tab)
+    == "{motions.with_noun("free motion", "free motions")} | {left} cm of icing left"
   expect tab.count(css(".pips .free")) == motions
   expect tab.count(css(".figure.done")) == Int(motions == 0)
 }
@@ -50,7 +51,8 @@ fn expect_colors(tab: BrowserTab, referee: Referee) {
 fn expect_just(tab: BrowserTab, selector: Str, bars: [Bar]) {
   expect tab.count(css(selector)) == bars.size
   if bars.is_empty() { return }
-  expect tab.count(css(bars.map(bar => "{selector}[data-bar={name_of(bar)}]").join(", "))) == bars.size
+  expect tab.count(css(bars.map(bar => "{selector}[data-bar={name_of(bar)}]").join(", ")))
+    == bars.size
 }
 
 fn expect_verdict(tab: BrowserTab, referee: Referee) {
@@ -64,7 +66,9 @@ fn expect_verdict(tab: BrowserTab, referee: Referee) {
 
   // The advice may be about something else, such as a refusal or a hint.
   said = advice(tab)
-  if ["It s", "Nothing", "motion", "red brace", "stops nothing"].any(words => said.contains(words)) {
+  if ["It s", "Nothing", "motion", "red brace", "stops nothing"].any(
+    words => said.contains(words)
+  ) {
     expect said == ruling_of(referee, is_let_go)
   }
 }
@@ -73,9 +77,15 @@ pub fn ruling_of(referee: Referee, is_let_go: Bool) -> Text {
   motions = referee.free_motions().with_noun("motion", "motions")
   [stands, is_fewest, is_least] = referee.goals()
   if is_let_go {
-    if not stands { return "It sags, with {motions} still free. Tug a gumdrop to feel the wobble." }
+    if not stands {
+      return "It sags, with {motions} still free. Tug a gumdrop to feel the wobble."
+    }
+
     if not is_fewest { return "It stands! Nibble a red brace to earn more stars." }
-    if is_least { return "It stands, on the least icing possible. Three stars!" }
+    if is_least {
+      return "It stands, on the least icing possible. Three stars!"
+    }
+
     return "It stands, on the fewest braces! It can be done with {referee.excess_icing()} cm less icing."
   }
 

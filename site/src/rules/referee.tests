@@ -39,6 +39,10 @@ pub fn Referee.legal_braces(self) -> List<Bar> {
 
 pub fn Referee.icing_used(self) -> Int { @braces.sum(brace => icing_for(@house, brace)) }
 
+pub fn Referee.with_brace(self, brace: Bar) -> Referee {
+  Referee { house: copy @house, braces: copy @braces + [brace] }
+}
+
 pub fn Referee.without(self, brace: Bar) -> Referee {
   Referee { house: copy @house, braces: @braces.filter(other => other != brace) }
 }
@@ -63,7 +67,8 @@ pub fn Referee.wasted(self) -> List<Bar> {
   @braces.filter(brace => @without(brace).free_motions() == motions)
 }
 
-// Whether it stands, whether it does so with no waste, and whether on as little icing as the recipe.
+// Whether it stands, whether it does so with no waste, and whether on as little icing as the
+// recipe.
 pub fn Referee.goals(self) -> [Bool; 3] {
   stands = @free_motions() == 0
   [stands, stands and @wasted().is_empty(), stands and @excess_icing() <= 0]

@@ -1,0 +1,151 @@
+// Plays a game on the page and on a plain model of it, and compares the two after every move.
+import random
+import test_tabs { BrowserTab, css, open_tab }
+import ./playing { advice, pipe, text_of }
+import ./rules/frame { Bar }
+import ./rules/house { name_of }
+import ./rules/houses { houses }
+import ./rules/referee { Referee, every_pair }
+import ./watching { count_on, drawn_on, expect_truth_on, ruling_of }
+
+with test_tabs
+
+// Most pairs of gumdrops are refused, so other ways to choose a brace keep the game going.
+table Move     | weight: Size {
+  pipe_any     | 1
+  pipe_legal   | 2
+  pipe_wasted  | 3
+  pipe_recipe  | 7
+  nibble       | 3
+  let_go       | 4
+  undo         | 2
+  redo         | 2
+  start_over   | 1
+  hint         | 1
+  reload       | 1
+  go_next_door | 1
+}
+
+type Model {
+  now: Referee,
+  next_door: Referee,
+  past: List<Referee> = [],
+  future: List<Referee> = [],
+  is_let_go: Bool = false,
+  best_stars: Map<Text, Int> = Map(),
+}
+
+test "through a long game in each house, the count, the colors and the verdict are right" {
+  set_time_limit(240s)
+  number = each(0..houses.size)
+  var model = Model {
+    now: Referee { house: houses[number] },
+    next_door: Referee { house: houses[(number + 1) % houses.size] },
+  }
+
+  tab = open_tab("/")
+  tab.click(houses[number].name)
+  for (move, pick) in game_for(number) {
+    model.play(move, pick, tab)
+    expect drawn_on(tab) == model.now
+    expect tab.count(css("#board.let-go")) == Int(model.is_let_go)
+    expect text_of(tab, "#total") == "{model.best_stars.values().sum()} of 36 stars"
+    expect_truth_on(tab, model.now)
+  }
+}
+
+// Each move comes with a number, which picks its brace. The opening makes sure that the house
+// stands, and then falls.
+fn game_for(number: Size) -> List<(Move, Int)> {
+  var dice = random.new(u64(number))
+  var moves = houses[number].recipe.map(_ => Move.pipe_recipe)
+  moves.extend([:let_go, :pipe_wasted, :let_go, :nibble, :nibble])
+  deck = Move.all.flat_map(move => List.filled(move.weight, move))
+  for _ in 0..50 { moves.push(deck[dice.below(deck.size)]) }
+  moves.map(move => (move, Int(dice.below(1000))))
+}
+
+fn Model.play(edit self, move: Move, pick: Int, tab: BrowserTab) {
+  choices = @choices_for(move)
+  match move {
+    :pipe_any | :pipe_legal | :pipe_wasted | :pipe_recipe => if choices.size > 0 {
+      @pipe(choices[pick % choices.size], tab)
+    }
+    :nibble => if choices.size > 0 { @nibble(choices[pick % choices.size], tab) }
+    :let_go => {
+      tab.click(if @is_let_go { "Keep piping" } else { "Let go" })
+      @is_let_go = not @is_let_go
+      expect advice(tab) == ruling_of(@now, @is_let_go)
+    }
+    :undo => if @use_tool("Undo", @past.size > 0, tab) {
+      @future.push(replace(edit @now, @past.remove(@past.size - 1)))
+    }
+    :redo => if @use_tool("Redo", @future.size > 0, tab) {
+      @past.push(replace(edit @now, @future.remove(@future.size - 1)))
+    }
+    :start_over => if @use_tool("Start over", @now.braces.size > 0, tab) { @change_to([]) }
+    :hint => _ = @use_tool("Hint", true, tab)
+    :reload => {
+      tab.reload()
+      @open()
+    }
+    :go_next_door => {
+      tab.click(@next_door.house.name)
+      (@now, @next_door) = (@next_door, @now)
+      @open()
+    }
+  }
+
+  if @is_let_go {
+    edit best = @best_stars.get_or_insert(@now.house.name, 0)
+    best = max(best, @now.goals().count(is_met => is_met))
+  }
+}
+
+fn Model.choices_for(self, move: Move) -> List<Bar> {
+  match move {
+    :pipe_any => every_pair(@now.house)
+    :pipe_legal => @now.legal_braces()
+    :pipe_wasted => @now.legal_braces().filter(brace => @now.with_brace(brace).wasted().has(brace))
+    :pipe_recipe => @now.house.recipe.filter(brace => @now.allows(brace))
+    :nibble => @now.braces
+    else => []
+  }
+}
+
+fn Model.pipe(edit self, brace: Bar, tab: BrowserTab) {
+  count_before = count_on(tab)
+  pipe(tab, name_of(brace))
+  expect count_on(tab) <= count_before
+  @is_let_go = false
+  if @now.allows(brace) {
+    @change_to(@now.with_brace(brace).braces)
+    expect advice(tab) == ruling_of(@now, false)
+  }
+}
+
+fn Model.nibble(edit self, brace: Bar, tab: BrowserTab) {
+  (count_before, is_wasted) = (count_on(tab), @now.wasted().has(brace))
+  kind = if is_wasted { "wasted brace" } else { "brace" }
+  tab.press_in("Nibble {kind} {name_of(brace)}", "enter")
+  expect count_on(tab) == count_before + Int(not is_wasted)
+  @change_to(@now.without(brace).braces)
+  if @is_let_go { expect advice(tab) == ruling_of(@now, true) }
+}
+
+// Returns whether it was used. Each tool takes hold of the house again.
+fn Model.use_tool(edit self, label: Str, is_available: Bool, tab: BrowserTab) -> Bool {
+  expect tab.is_enabled(label) == is_available
+  if not is_available { return false }
+  tab.click(label)
+  @is_let_go = false
+  true
+}
+
+fn Model.change_to(edit self, take braces: List<Bar>) {
+  @past.push(copy @now)
+  @future.clear()
+  @now.braces = braces
+}
+
+fn Model.open(edit self) { (@past, @future, @is_let_go) = ([], [], false) }
