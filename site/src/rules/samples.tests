@@ -1,9 +1,13 @@
-// A small house for the rules' tests, simple enough to work out by hand.
+// Houses and icing for the tests.
+import random
 import ./bracing { Bracing }
 import ./frame { Bar, Joint }
 import ./geometry { Point }
 import ./house { House, Opening, bars_named }
+import ./referee { Referee }
 
+// This is simple enough to work out by hand.
+//
 // G--H     The upper room sways by itself, and the two lower ones sway together.
 // |  |     A, B and C are stuck down, and there's a window in the room on the right.
 // D--E--F  Each room is 30 cm wide and 40 cm high, apart from the upper one, which is 16 cm high.
@@ -30,4 +34,23 @@ pub fn cottage_with(braces: Str) -> Bracing {
   var bracing = Bracing(cottage())
   for brace in bars_named(braces) { bracing.pipe(brace) }
   bracing
+}
+
+// Pipes the house this many times, in a random order and until nothing more will fit, and returns
+// each stage. Favoring short braces that stop something gets most of them near to standing.
+pub fn random_bracings(house: House, times: Int) -> List<Bracing> {
+  var dice = random.new(1225), order = Referee { house: copy house }.legal_braces()
+  var stages = Map<List<(Size, Size)>, Bracing>()
+  for time in 0..times {
+    dice.shuffle(edit order)
+    if time % 2 == 0 { order.sort_by(brace => house.cost(brace) / 25) }
+    var bracing = Bracing(house)
+    for brace in order {
+      if bracing.freedom.holds(brace) and dice.below(5) > 0 { continue }
+      bracing.pipe(brace) catch _ { continue }
+      stages[bracing.braces.map(piped => (piped.from, piped.to)).sorted()] = copy bracing
+    }
+  }
+
+  stages.values()
 }

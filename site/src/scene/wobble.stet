@@ -26,6 +26,9 @@ pub type Wobble {
   // This is 0 for a joint that the rules say can't move, and 1 for the rest.
   give: List<F64>,
   bars: List<(Bar, F64)>,
+  // The other distances that the rules say can't change. Where bars are nearly in line, a stretch
+  // that's too small to see would let a rigid group fold up, so these are kept too.
+  spans: List<(Bar, F64)>,
   age: F64 = 0.0,
 }
 
@@ -34,9 +37,27 @@ pub fn Wobble.new(freedom: Freedom) -> Wobble {
   Wobble {
     speeds: List.filled(pose.homes.size, vec2(0.0, 0.0)),
     give: List.filled_by(pose.homes.size, joint => if freedom.can_move(joint) { 1.0 } else { 0.0 }),
-    bars: freedom.bars.map(bar => (bar, (pose.homes[bar.to] - pose.homes[bar.from]).length())),
+    bars: with_lengths(freedom.bars, pose),
+    spans: with_lengths(fixed_spans(freedom), pose),
     pose,
   }
+}
+
+fn with_lengths(bars: [Bar], pose: Pose) -> List<(Bar, F64)> {
+  bars.map(bar => (bar, (pose.homes[bar.to] - pose.homes[bar.from]).length()))
+}
+
+fn fixed_spans(freedom: Freedom) -> List<Bar> {
+  var spans = List<Bar>()
+  for to in 0..freedom.joints.size {
+    for from in 0..to {
+      if not (freedom.can_move(from) or freedom.can_move(to)) { continue }
+      span = Bar(from, to)
+      if freedom.holds(span) and not freedom.bars.has(span) { spans.push(span) }
+    }
+  }
+
+  spans
 }
 
 pub fn Wobble.loosened_to(self, freedom: Freedom) -> Wobble {
@@ -66,7 +87,8 @@ fn Wobble.step(edit self, seconds: F64, support: Support, tug: Tug?) {
     @pose.spots[joint] += (@speeds[joint] + force * seconds) * (seconds * @give[joint])
   }
 
-  for _ in 0..passes_per_step { @restore_lengths() }
+  restore_lengths(edit @pose.spots, @spans, @give)
+  for _ in 0..passes_per_step { restore_lengths(edit @pose.spots, @bars, @give) }
   for joint, spot in before { @speeds[joint] = (@pose.spots[joint] - spot) / seconds }
   @age += seconds
 }
@@ -89,14 +111,14 @@ fn Wobble.tug_on(self, joint: Size, tug: Tug?) -> Spot {
   vec2(0.0, 0.0)
 }
 
-fn Wobble.restore_lengths(edit self) {
-  for (bar, length) in @bars {
-    give = @give[bar.from] + @give[bar.to]
-    if give == 0.0 { continue }
-    span = @pose.spots[bar.to] - @pose.spots[bar.from]
-    excess = span * ((1.0 - length / span.length()) / give)
-    @pose.spots[bar.from] += excess * @give[bar.from]
-    @pose.spots[bar.to] -= excess * @give[bar.to]
+fn restore_lengths(edit spots: List<Spot>, bars: [(Bar, F64)], give: [F64]) {
+  for (bar, length) in bars {
+    total_give = give[bar.from] + give[bar.to]
+    if total_give == 0.0 { continue }
+    span = spots[bar.to] - spots[bar.from]
+    excess = span * ((1.0 - length / span.length()) / total_give)
+    spots[bar.from] += excess * give[bar.from]
+    spots[bar.to] -= excess * give[bar.to]
   }
 }
 

@@ -1,5 +1,8 @@
 import ../rules/bracing { Bracing }
+import ../rules/house { bars_named }
 import ../rules/houses { houses }
+import ../rules/referee { Referee, every_pair }
+import ../rules/samples { random_bracings }
 
 fn Wobble.furthest_sag(self) -> F64 {
   var furthest = 0.0
@@ -33,6 +36,59 @@ test "a house that lacks any one brace sags plainly, and no bar stretches by hal
     furthest = wobble.watch(:let_go)
     expect furthest > 20.0
   }
+}
+
+// Lets go for three seconds. Just the gumdrops that can move do, no bar stretches by half a
+// millimeter, and no other distance that the bars fix changes by two. Returns the furthest sag.
+fn checked_sag(bracing: Bracing) -> F64 {
+  freedom = bracing.freedom
+  fixed = every_pair(bracing.house).filter(pair => freedom.holds(pair))
+  var wobble = Wobble(freedom), furthest = 0.0
+  for _ in 0..30 {
+    wobble.advance(0.1, :let_go)
+    furthest = max(furthest, wobble.furthest_sag())
+    expect freedom.bars.all(bar => wobble.change_in(bar) < 0.5)
+    expect fixed.all(pair => wobble.change_in(pair) < 2.0)
+  }
+
+  moving = Referee { house: copy bracing.house, braces: copy bracing.braces }.moving_joints()
+  for joint, spot in wobble.pose.spots {
+    expect ((spot - wobble.pose.homes[joint]).length() > 0.0) == moving.has(joint)
+  }
+
+  furthest
+}
+
+fn Wobble.change_in(self, pair: Bar) -> F64 {
+  (spots, homes) = (@pose.spots[..], @pose.homes[..])
+  (
+    (spots[pair.to] - spots[pair.from]).length() - (homes[pair.to] - homes[pair.from]).length()
+  ).abs()
+}
+
+fn piped(name: Str, braces: Str) -> Bracing {
+  var bracing = Bracing(houses.first_where(house => house.name == name) else panic("no such house"))
+  for brace in bars_named(braces) { bracing.pipe(brace) }
+  bracing
+}
+
+test "however a motion is left free, the house sags, and only in ways that are free" {
+  set_time_limit(120s)
+  for bracing in random_bracings(houses[each(0..houses.size)], 60) {
+    if not bracing.passes() { expect checked_sag(bracing) > 4.0 }
+  }
+}
+
+// These were tinted as one piece, and yet bent by as much as 10 cm.
+test "a group that's only just rigid keeps its shape as the house sags" {
+  expect checked_sag(piped("Marzipan Keep", "JR LR OR QS ST")) > 20.0
+  expect checked_sag(piped("The Tall Fir", "DH DM EI FM GK HL")) > 20.0
+  expect checked_sag(piped("Cocoa Express", "DI DK IL")) > 20.0
+}
+
+test "even the least sags that a long search found can be seen" {
+  expect checked_sag(piped("The Tall Fir", "BC AE AI EI FJ CM")) > 4.0
+  expect checked_sag(piped("Marzipan Keep", "DG FM GP NQ OR")) > 4.0
 }
 
 test "a house that passes doesn't stir, even when it's tugged" {
