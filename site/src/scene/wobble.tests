@@ -99,6 +99,21 @@ test "a house that passes doesn't stir, even when it's tugged" {
   expect furthest == 0.0
 }
 
+// The test above only shows that the wobble pins what the rules call still. Here it isn't told.
+test "held by nothing but its bars and the snow, a house stands with its recipe, and not with less" {
+  house = houses[each(0..houses.size)]
+  missing = each(0, 1)
+  var wobble = Wobble {
+    ..Wobble(Freedom(house.joints)),
+    give: house.joints.map(joint => if joint.is_stuck { 0.0 } else { 1.0 }),
+    bars: with_lengths(house.sticks + house.recipe[missing..], Pose.at_rest(house.joints)),
+    spans: [],
+  }
+
+  furthest = wobble.watch(:let_go)
+  expect if missing == 0 { furthest < 2.0 } else { furthest > 20.0 }
+}
+
 test "a bare house that's been hauled about goes home once it's held" {
   house = houses[each(0..houses.size)]
   var wobble = Wobble(Bracing(house).bare)
