@@ -1,5 +1,6 @@
 import ./bracing { Bracing }
 import ./house { name_of }
+import ./referee { every_pair }
 import ./survey { survey_of }
 
 test "a plan's panels become sticks, with none along the snow and none twice" {
@@ -20,6 +21,18 @@ test "no recipe can be beaten, and no way of piping a house lines its bars up by
   survey = survey_of(house)
   expect survey.least_icing == house.least_icing()
   expect survey.coincidences == []
+}
+
+// No recipe can be beaten, so with this, a house with a wasted brace can't meet the third goal. The
+// advice for two stars relies on that.
+test "no brace is free" {
+  house = houses[each(0..houses.size)]
+  expect every_pair(house).all(pair => pair.from == pair.to or house.cost(pair) > 0)
+}
+
+// The browser remembers a house's icing and stars by its name.
+test "no two houses have one name" {
+  expect Set.of(houses.map(house => house.name)).size == houses.size
 }
 
 // With the brace, the roof stands on three posts that are parallel, but not all of one length.
