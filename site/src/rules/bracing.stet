@@ -61,7 +61,6 @@ pub fn Bracing.with_braces(house: House, braces: [Bar]) -> Bracing {
 
   var bracing = Bracing(house)
   for at, brace in braces {
-    invariant bracing.house == house
     invariant if are_legal { bracing.braces == braces[..at] }
 
     if brace.to < house.joints.size {

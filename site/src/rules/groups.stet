@@ -28,9 +28,6 @@ pub fn rigid_groups(freedom: Freedom) -> List<Group> {
   if not set.is_empty() { groups.push(Group { bars: set, is_set: true }) }
   while not moving.is_empty() {
     invariant every bar in moving { not is_firm(bar, freedom) }
-    invariant every group in groups {
-      every bar in group.bars { group.is_set == is_firm(bar, freedom) }
-    }
 
     bars = take_group(edit moving, freedom)
     if bars.size > 1 { groups.push(Group { bars, is_set: false }) }
@@ -46,7 +43,6 @@ fn take_group(edit bars: List<Bar>, freedom: Freedom) -> List<Bar> {
 
   var group: List<Bar> = [bars.remove(0)], visited = 0
   while visited < group.size {
-    invariant every bar in group { (old bars).has(bar) }
     invariant every bar in bars { (old bars).has(bar) }
 
     locked = bars.filter(bar => are_locked(group[visited], bar, freedom))

@@ -73,21 +73,4 @@ proof fn the_way_in_is_inside(x: Axis, y: Axis) {
 proof fn a_place_inside_leaves_no_gap(x: Axis, y: Axis, place: Place) {
   require x.step >= 0, y.step >= 0, place.is_on_segment(), x.has(place), y.has(place)
   claim has_no_gap(x, y)
-
-  spec across = x.start * place.whole + x.step * place.part
-  spec down = y.start * place.whole + y.step * place.part
-  spec side = x.start * y.step - y.start * x.step
-  spec reach = x.half * y.step + y.half * x.step
-  a_place_inside_overlaps(x, place)
-  a_place_inside_overlaps(y, place)
-  prove -x.half * place.whole * y.step <= across * y.step <= x.half * place.whole * y.step
-  prove -y.half * place.whole * x.step <= down * x.step <= y.half * place.whole * x.step
-  prove -reach * place.whole <= side * place.whole <= reach * place.whole
-}
-
-proof fn a_place_inside_overlaps(axis: Axis, place: Place) {
-  require axis.step >= 0, place.is_on_segment(), axis.has(place)
-  claim axis.overlaps()
-
-  prove 0 <= axis.step * place.part <= axis.step * place.whole
 }

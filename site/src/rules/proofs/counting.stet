@@ -64,12 +64,6 @@ proof fn order_is_ignored(joints: [Joint], bars: [Bar], others: [Bar]) {
   prove every motion: Motion {
     motion.is_free(joints, bars) == motion.is_free(joints, others)
   }
-
-  count_same(
-    range_list(0, 2 * joints.size),
-    at => needs_holding(joints, bars, at),
-    at => needs_holding(joints, others, at),
-  )
 }
 
 // This speed needed holding until the bar was added.
@@ -124,8 +118,6 @@ proof fn cancel_each_speed(joints: [Joint], bars: [Bar], bar: Bar, motion: Motio
     return
   }
 
-  prove motion.ends_at(last)
-  prove needs_holding(joints, bars + [bar], last)
   prove every other: Motion {
     if other.is_free(joints, bars + [bar]) and other.ends_at(last) {
       motion.stretch(joints, bar) == 0

@@ -45,10 +45,4 @@ proof fn a_crossing_parts_the_ends(segment: Segment, line: Segment, place: Place
   spec start = side(segment.start, line)
   spec end = side(segment.end, line)
   prove place.past(0, start, end) == 0
-  passing_zero_changes_the_sign(place, start, end)
-}
-
-proof fn passing_zero_changes_the_sign(place: Place, start: Int, end: Int) {
-  require place.is_between_ends(), start != end, place.past(0, start, end) == 0
-  claim are_opposite(start, end)
 }

@@ -77,18 +77,21 @@ proof fn no_place_is_nearer(
   claim is_near(x, y, run, rise, reach)
 
   spec along = -(x * run + y * rise)
-  spec across = x * rise - y * run
   spec length = squares(run, rise)
   if along <= 0 {
+    // From its start, the segment only gets further from the center.
     heading_away(x, y, run, rise, reach, part, whole)
   } else if along >= length {
+    // The same is true from its end, going backward.
     heading_away(x + run, y + rise, -run, -rise, reach, whole - part, whole)
   } else {
+    spec across = x * rise - y * run
     spec past_foot = part * length - whole * along
+
+    // This is Pythagoras' theorem, with its right angle at the foot.
     prove length * distance == whole * whole * across * across + past_foot * past_foot
     prove past_foot * past_foot >= 0
     prove length * distance <= length * (reach * whole * whole)
-    cancel_a_square(whole, across * across, reach * length)
   }
 }
 
@@ -96,15 +99,4 @@ proof fn heading_away(x: Int, y: Int, run: Int, rise: Int, reach: Int, part: Int
   require whole > 0, part >= 0, x * run + y * rise >= 0
   require squares(x * whole + run * part, y * whole + rise * part) <= reach * whole * whole
   claim squares(x, y) <= reach
-
-  prove whole * part >= 0
-  prove whole * part * (x * run + y * rise) >= 0
-  prove squares(run * part, rise * part) >= 0
-
-  cancel_a_square(whole, squares(x, y), reach)
-}
-
-proof fn cancel_a_square(whole: Int, less: Int, more: Int) {
-  require whole > 0, whole * whole * less <= whole * whole * more
-  claim less <= more
 }

@@ -1,6 +1,6 @@
 // Why a house has as few braces as it could have just if none of them is wasted.
 import ../frame { Bar, Joint }
-import ../motion { is_spare, motion_count, stops_nothing, wastes_nothing }
+import ../motion { is_spare, motion_count, wastes_nothing }
 import ./counting { a_bar_stops_one_motion_or_none, removing_a_brace }
 
 pub proof fn each_brace_counts_unless_one_is_spare(joints: [Joint], sticks: [Bar], braces: [Bar]) {
@@ -37,28 +37,9 @@ proof fn piping_in_turn(joints: [Joint], sticks: [Bar], braces: [Bar]) {
     spec earlier = braces[..braces.size - 1]
     piping_in_turn(joints, sticks, earlier)
     a_bar_stops_one_motion_or_none(joints, sticks + earlier, last)
-    prove braces == earlier + [last]
-    prove sticks + braces == (sticks + earlier) + [last]
     prove braces.without(earlier.size) == earlier
-    prove is_spare(joints, sticks, braces, earlier.size)
-      == stops_nothing(joints, sticks + earlier, last)
     prove every at in 0..earlier.size {
       if is_spare(joints, sticks, earlier, at) { is_spare(joints, sticks, braces, at) }
-    } by {
-      a_spare_brace_stays_spare(joints, sticks, earlier, at, last)
     }
   }
-}
-
-proof fn a_spare_brace_stays_spare(
-  joints: [Joint],
-  sticks: [Bar],
-  braces: [Bar],
-  at: Int,
-  next: Bar,
-) {
-  require is_spare(joints, sticks, braces, at)
-  claim is_spare(joints, sticks, braces + [next], at)
-
-  prove sticks + (braces + [next]).without(at) == (sticks + braces.without(at)) + [next]
 }
