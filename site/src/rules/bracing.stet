@@ -71,6 +71,11 @@ pub fn Bracing.with_braces(house: House, braces: [Bar]) -> Bracing {
   bracing
 }
 
+// So a house's icing all comes back, whatever was piped and nibbled before it was saved.
+pub proof fn any_icing_can_be_piped_again(bracing: Bracing) {
+  claim every at, brace in bracing.braces { is_legal(bracing.house, bracing.braces[..at], brace) }
+}
+
 pub fn Bracing.free_motions(self) -> Size {
   // The count is the true one, however the house came by its braces.
   claim result == motion_count(@house.joints, @house.sticks + @braces)
