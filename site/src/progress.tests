@@ -76,3 +76,14 @@ test "two tabs that play at once keep each other's stars" {
   expect text_of(one, "h2") == "The Sliding Roof"
   expect text_of(one, "#total") == "5 of 36 stars" and text_of(other, "#total") == "5 of 36 stars"
 }
+
+test "a tab that was left open doesn't wipe out the icing that's piped in another" {
+  forgotten = open_tab("/")
+  forgotten.click("Nutcracker Hall")
+  other = open_tab("/")
+  pipe(other, "DH GK GL JO LQ OR PT")
+  other.close()
+  pipe(forgotten, "RT")
+  forgotten.reload()
+  expect text_of(forgotten, "#motions") == "0 free motions"
+}
