@@ -17,6 +17,10 @@ pub var bracing = as_it_was_left(progress.open_number())
 pub var news = News.quiet
 pub var history = History<Bracing>.new()
 
+// The house's saved icing, as it is now, and as this tab last read or wrote it.
+live saved_braces = progress.braces_on(@bracing.house.name)
+var seen_braces = progress.braces_on(houses[progress.open_number()].name)
+
 pub live groups = rigid_groups(@bracing.freedom)
 pub live wasted = @bracing.wasted()
 pub live is_let_go = sway.support == :let_go
@@ -31,14 +35,22 @@ pub live pose = if sway.pose.homes.is_empty() {
 
 task begin { sway.introduce(@bracing.freedom) }
 
+task follow_other_tabs {
+  restart on @saved_braces
+
+  if @saved_braces == @seen_braces { return }
+  load()
+  @news = :changed_elsewhere
+  sway.hold_anew(@bracing.freedom)
+}
+
 fn as_it_was_left(chosen: Size) -> Bracing {
   Bracing.with_braces(houses[chosen], progress.braces_on(houses[chosen].name))
 }
 
 pub fn open(chosen: Size) {
   @number = chosen
-  @bracing = as_it_was_left(chosen)
-  @history.clear()
+  load()
   @news = :quiet
   progress.note_opened(@bracing.house.name)
   sway.introduce(@bracing.freedom)
@@ -97,4 +109,16 @@ fn show_new_icing() {
   sway.hold_anew(@bracing.freedom)
 }
 
-fn save() { progress.note_braces(@bracing.house.name, @bracing.braces) }
+// Undo starts afresh, or it could bring back another house, or erase another tab's work.
+fn load() {
+  @bracing = as_it_was_left(@number)
+  @seen_braces = @saved_braces
+  @history.clear()
+}
+
+// If this tab has missed another's save, that one wins, and follow_other_tabs then shows it.
+fn save() {
+  if progress.replace_braces(@bracing.house.name, @seen_braces, @bracing.braces) {
+    @seen_braces = @bracing.braces
+  }
+}

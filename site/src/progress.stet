@@ -12,6 +12,8 @@ Progress is Json
 data Attempt { braces: List<(Size, Size)> = [], best_stars: Stars = 0 }
 Attempt is Json
 
+fn Attempt.bars(self) -> List<Bar> { @braces.map(((from, to)) => Bar(from, to)) }
+
 pub const most_stars = 3 * houses.size
 
 live saved = storage.slot("icing-holds-it-up", Progress {})
@@ -26,14 +28,18 @@ pub fn best_stars(house: Str) -> Stars { @saved.value.attempts.get(house)?.best_
 
 pub fn braces_on(house: Str) -> List<Bar> {
   attempt = @saved.value.attempts.get(house) else return []
-  attempt.braces.map(((from, to)) => Bar(from, to))
+  attempt.bars()
 }
 
 pub fn note_opened(house: Str) { @saved.change(it => it.open_house = house) }
 
-pub fn note_braces(house: Str, braces: [Bar]) {
+// Saves nothing, and returns false, if the house's icing is no longer what the caller has seen.
+pub fn replace_braces(house: Str, seen: [Bar], braces: [Bar]) -> Bool {
   @saved.change(it => {
-    it.attempts.get_or_insert(house, Attempt {}).braces = braces.map(bar => (bar.from, bar.to))
+    edit attempt = it.attempts.get_or_insert(house, Attempt {})
+    if attempt.bars() != seen { return false }
+    attempt.braces = braces.map(bar => (bar.from, bar.to))
+    true
   })
 }
 

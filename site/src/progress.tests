@@ -49,6 +49,21 @@ test "saved braces that break the rules are left off" {
   tab.store(:local, "icing-holds-it-up", text)
   tab.reload()
   expect figures(tab) == "1 free motion | 39 cm of icing left"
+  pipe(tab, "CF")
+  tab.reload()
+  expect figures(tab) == "0 free motions | 8 cm of icing left"
+}
+
+test "the game goes on while nothing can be saved, and is saved once there's room" {
+  tab = open_tab("/")
+  tab.set_storage_full(true)
+  pipe(tab, "AD DE")
+  tab.click("Undo")
+  expect figures(tab) == "1 free motion | 39 cm of icing left"
+  tab.set_storage_full(false)
+  pipe(tab, "CF")
+  tab.reload()
+  expect figures(tab) == "0 free motions | 8 cm of icing left"
 }
 
 test "the whole village can be finished" {
@@ -83,6 +98,7 @@ test "a tab that was left open doesn't wipe out the icing that's piped in anothe
   other = open_tab("/")
   pipe(other, "DH GK GL JO LQ OR PT")
   other.close()
+  expect advice(forgotten) == "This house's icing was changed in another tab."
   pipe(forgotten, "RT")
   forgotten.reload()
   expect text_of(forgotten, "#motions") == "0 free motions"

@@ -1,4 +1,5 @@
 // Plays one game from several tabs, and holds each of them to a plain model of it.
+import random
 import test_tabs { BrowserTab, css, open_tab }
 import ./playing { pipe }
 import ./rules/frame { Bar }
@@ -9,22 +10,29 @@ import ./watching { drawn_on, expect_truth_on }
 
 with test_tabs
 
-type Move = pipe(u8) | nibble(u8) | start_over | undo | let_go | go_next_door
+table Move     | weight: Size {
+  pipe         | 6
+  nibble       | 2
+  start_over   | 1
+  undo         | 4
+  let_go       | 1
+  go_next_door | 1
+}
 
 // The house that a tab has open, and the icing that its Undo would go back through.
 data Player { tab: BrowserTab, number: Size = 0, past: List<List<Bar>> = [] }
 
-test "each tab shows what the others piped, and no move or Undo takes away more than it should" (
-  turns: List<(u8, Move)>,
-) {
+test "each tab shows what the others piped, and no move or Undo takes away more than it should" {
   set_time_limit(240s)
+  var dice = random.new(u64(each(0..3)))
+  deck = Move.all.flat_map(move => List.filled(move.weight, move))
   var village = houses[..2].map(house => Referee { house })
   var players = List.filled_by(3, _ => Player { tab: open_tab("/") })
-  for (who, move) in turns {
-    mover = who % players.size
+  for _ in 0..80 {
+    (mover, move) = (dice.below(players.size), deck[dice.below(deck.size)])
     number = players[mover].number
     before = copy village[number]
-    players[mover].play(move, edit village[number])
+    players[mover].play(move, dice.below(1000), edit village[number])
     for at in 0..players.size {
       edit player = players[at]
       if at != mover and player.number == number and village[number] != before { player.past = [] }
@@ -36,19 +44,19 @@ test "each tab shows what the others piped, and no move or Undo takes away more 
   for player in players { expect_truth_on(player.tab, village[player.number]) }
 }
 
-fn Player.play(edit self, move: Move, edit house: Referee) {
+fn Player.play(edit self, move: Move, pick: Int, edit house: Referee) {
   before = copy house.braces
   legal = house.legal_braces()
   match move {
-    :pipe(pick) if legal.size > 0 => {
+    :pipe if legal.size > 0 => {
       house.braces.push(legal[pick % legal.size])
       pipe(@tab, name_of(legal[pick % legal.size]))
     }
-    :nibble(pick) if before.size > 0 => {
+    :nibble if before.size > 0 => {
       brace = house.braces.remove(pick % before.size)
       @tab.press_in(css("g:has(> .brace[data-bar={name_of(brace)}])"), "enter")
     }
-    :pipe(_) | :nibble(_) => {}
+    :pipe | :nibble => {}
     :start_over => {
       house.braces.clear()
       @tab.press("s")

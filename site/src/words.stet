@@ -9,7 +9,13 @@ pub const while_piping = "Finish the brace on any gumdrop with a dashed ring."
 pub const finale = "Every window in the village is lit, and not a drop was wasted. Happy holidays!"
 
 // The last thing that happened, if it's worth a mention.
-pub type News = quiet | refused(Bar, Refusal) | nibbled(Bar) | let_go | hint(Hint)
+pub type News =
+  | quiet
+  | refused(Bar, Refusal)
+  | nibbled(Bar)
+  | let_go
+  | hint(Hint)
+  | changed_elsewhere
 
 pub fn about(news: News, bracing: Bracing, wasted: [Bar]) -> Text {
   match news {
@@ -19,6 +25,7 @@ pub fn about(news: News, bracing: Bracing, wasted: [Bar]) -> Text {
     :hint(:pipe(brace)) => "Try a brace from {letter(brace.from)} to {letter(brace.to)}."
     :hint(:nibble(brace)) => "The baker would nibble brace {name_of(brace)}."
     :hint(:let_go) => "That can't be bettered. Let go!"
+    :changed_elsewhere => "This house's icing was changed in another tab."
     :quiet if not wasted.is_empty() => about_wasted(wasted)
     :quiet => while_held(bracing)
   }
