@@ -291,3 +291,13 @@ test "a second finger on another gumdrop pipes nothing" {
   tab.finger_up()
   expect figures(tab) == "2 free motions | 80 cm of icing left"
 }
+
+// The word "me" is nearer to FS, which is needed, than to its own brace.
+test "a click on the words \"eat me\" nibbles the red brace, and not its neighbor" {
+  tab = open_tab("/")
+  tab.click("Nutcracker Hall")
+  pipe(tab, "FS FR FO OR")
+  wait(3s)
+  click_at(tab, 295.0, 279.0)
+  expect bars_with(tab, ".brace", "FS FR FO OR") == "FS FO OR"
+}
