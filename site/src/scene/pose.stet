@@ -83,6 +83,16 @@ pub fn Pose.bar_near(self, bars: [Bar], spot: Spot, reach: F64) -> Bar? {
   nearest(bars.map(bar => @distance_to(bar, spot)), reach).map(at => bars[at])
 }
 
+// Each bar's middle has a box round it, which reaches this far across and down.
+pub fn Pose.middle_near(self, bars: [Bar], spot: Spot, reach: Spot) -> Bar? {
+  shares_of_reach = bars.map(bar => {
+    offset = spot - @middle(bar)
+    max(offset.x.abs() / reach.x, offset.y.abs() / reach.y)
+  })
+
+  nearest(shares_of_reach, 1.0).map(at => bars[at])
+}
+
 fn Pose.distance_to(self, bar: Bar, spot: Spot) -> F64 {
   (offset, span) = (spot - @spots[bar.from], @spots[bar.to] - @spots[bar.from])
   (offset - span * (offset.dot(span) / span.length_squared()).clamp(0.0, 1.0)).length()

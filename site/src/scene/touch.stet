@@ -1,6 +1,7 @@
 // Follows the pointer and the keys on the board, and makes the moves that they add up to.
 import vectors { vec2 }
 import ../game
+import ../rules/frame { Bar }
 import ../rules/geometry { board_width }
 import ./hand { Hand, Thing }
 import ./pose { Spot }
@@ -10,6 +11,11 @@ import ./sway
 const gumdrop_core = 28.0
 const brace_reach = 20.0
 const gumdrop_reach = 48.0
+
+// An "eat me" tag wins over all of those, apart from a gumdrop that's drawn on top of it. It
+// reaches as far as it's drawn on a phone, where it's largest.
+const tag_reach: Spot = vec2(42.0, 18.0)
+const gumdrop_radius = 17.0
 
 pub var hand = Hand()
 
@@ -80,6 +86,7 @@ fn finish() {
 fn spot_at(event: PointerEvent) -> Spot { vec2(event.x, event.y) * F64(board_width) / event.width }
 
 fn thing_at(spot: Spot) -> Thing {
+  if @hand.anchor is none and tag_at(spot) is some(brace) { return :brace(brace) }
   if game.pose.gumdrop_near(spot, gumdrop_core) is some(joint) { return :gumdrop(joint) }
   if @hand.anchor is none
       and game.pose.bar_near(game.bracing.braces, spot, brace_reach) is some(brace) {
@@ -91,4 +98,9 @@ fn thing_at(spot: Spot) -> Thing {
   } else {
     :nothing
   }
+}
+
+fn tag_at(spot: Spot) -> Bar? {
+  if game.pose.gumdrop_near(spot, gumdrop_radius) is not none { return none }
+  game.pose.middle_near(game.wasted, spot, tag_reach)
 }
