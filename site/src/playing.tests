@@ -1,5 +1,8 @@
 // Steps and questions that the page tests share.
 import test_tabs { BrowserTab, css }
+import vectors { vec2 }
+import ./rules/house { letter }
+import ./scene/pose { Spot }
 
 // Pipes braces such as "AD CF", with the keyboard.
 pub fn pipe(tab: BrowserTab, braces: Str) {
@@ -28,4 +31,13 @@ pub fn line_of(tab: BrowserTab, bar: Str) -> Text? {
 // Those of the named bars that are drawn to match a selector.
 pub fn bars_with(tab: BrowserTab, selector: Str, bars: Str) -> Text {
   bars.words().list().filter(bar => tab.count(css("[data-bar={bar}]{selector}")) == 1).join(" ")
+}
+
+// Where a gumdrop is drawn.
+pub fn spot_on(tab: BrowserTab, joint: Size) -> Spot {
+  transform = tab.attribute(css("[aria-label='Gumdrop {letter(joint)}'] > .gumdrop"), "transform")
+    else panic("a gumdrop has no place")
+  [x, y] = transform.replace("translate(", "").replace(")", "").split(',').list().filter_map(part => part.to_float())
+    else panic("a place has two numbers")
+  vec2(x, y)
 }

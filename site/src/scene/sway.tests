@@ -1,0 +1,27 @@
+import test_tabs { BrowserTab, open_tab, wait }
+import ../playing { pipe, spot_on }
+import ../rules/house { House }
+import ../rules/houses { houses }
+import ./pose { spot_of }
+
+with test_tabs
+
+// How far from home the furthest gumdrop is drawn.
+fn sag_on(tab: BrowserTab, house: House) -> F64 {
+  var furthest = 0.0
+  for at, joint in house.joints {
+    furthest = max(furthest, (spot_on(tab, at) - spot_of(joint.at)).length())
+  }
+
+  furthest
+}
+
+test "with less motion, the chapel is seen to lean when it has no prop" {
+  tab = open_tab("/")
+  tab.set_reduced_motion(true)
+  tab.click("Candle Chapel")
+  pipe(tab, "DL HK")
+  tab.click("Let go")
+  wait(1s)
+  expect sag_on(tab, houses[2]) > 20.0
+}
