@@ -1,6 +1,6 @@
 import test_tabs { BrowserTab, open_tab, wait }
 import ../playing { pipe, spot_on }
-import ../rules/house { House }
+import ../rules/house { House, name_of }
 import ../rules/houses { houses }
 import ./pose { spot_of }
 
@@ -24,4 +24,22 @@ test "with less motion, the chapel is seen to lean when it has no prop" {
   tab.click("Let go")
   wait(1s)
   expect sag_on(tab, houses[2]) > 20.0
+}
+
+test "with less motion, a house that lacks any one brace is shown sagging, in a still picture" {
+  set_time_limit(240s)
+  house = houses[each(0..houses.size)]
+  tab = open_tab("/")
+  tab.set_reduced_motion(true)
+  tab.click(house.name)
+  pipe(tab, house.recipe.map(name_of).join(" "))
+  for missing in house.recipe {
+    tab.press("g")
+    expect sag_on(tab, house) == 0.0
+    tab.press_in("Nibble brace {name_of(missing)}", "enter")
+    sag = sag_on(tab, house)
+    wait(1s)
+    expect sag > 20.0 and sag_on(tab, house) == sag
+    tab.press("ctrl+z")
+  }
 }
