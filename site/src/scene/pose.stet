@@ -14,6 +14,13 @@ pub fn Pose.at_rest(joints: [Joint]) -> Pose {
   Pose { homes, spots: homes }
 }
 
+// How far from home the furthest gumdrop is.
+pub fn Pose.sag(self) -> F64 {
+  var furthest = 0.0
+  for joint, spot in @spots { furthest = max(furthest, (spot - @homes[joint]).length()) }
+  furthest
+}
+
 // These corners, as an SVG polygon's points.
 pub fn Pose.outline(self, corners: [Size]) -> Text {
   corners.map(corner => coordinates(@spots[corner])).join(" ")

@@ -53,14 +53,20 @@ pub fn hold_anew(freedom: Freedom) {
 pub fn hold() {
   (@support, @tug, @slip_left) = (:held, none, 0.0)
   @seconds_left = steadying_seconds
-  if prefers_stillness() { skip_to_end() }
+  if prefers_stillness() {
+    @wobble.go_home()
+    @seconds_left = 0.0
+  }
 }
 
 // The house goes on from where it is, which suits one that has just lost a brace.
 pub fn let_go(freedom: Freedom) {
   @wobble = @wobble.loosened_to(freedom)
   (@support, @tug, @seconds_left) = (:let_go, none, sagging_seconds)
-  if prefers_stillness() { skip_to_end() }
+  if prefers_stillness() {
+    @wobble.skip_to_deepest_sag()
+    @seconds_left = 0.0
+  }
 }
 
 pub fn grab(joint: Size, toward: Spot) {
@@ -73,10 +79,5 @@ pub fn pull(toward: Spot) {
 }
 
 pub fn stop_pulling() { @tug = none }
-
-fn skip_to_end() {
-  @seconds_left = steadying_seconds
-  advance(steadying_seconds)
-}
 
 fn prefers_stillness() -> Bool { Window.matches_media("(prefers-reduced-motion: reduce)") }

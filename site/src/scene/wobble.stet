@@ -80,6 +80,17 @@ pub fn Wobble.advance(edit self, seconds: F64, support: Support, tug: Tug? = non
   for _ in 0..steps.to_int_clamped(0, 10_000) { @step(seconds / steps, support, tug) }
 }
 
+// For a still picture. At any fixed time, the house might be swinging back through upright.
+pub fn Wobble.skip_to_deepest_sag(edit self) {
+  var frames = List<Wobble>()
+  for _ in 0..30 {
+    @advance(0.1, :let_go)
+    frames.push(copy self)
+  }
+
+  self = copy frames.max_by(frame => frame.pose.sag()) else panic("there are frames")
+}
+
 fn Wobble.step(edit self, seconds: F64, support: Support, tug: Tug?) {
   before = copy @pose.spots
   for joint in 0..before.size {
