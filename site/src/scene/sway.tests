@@ -43,3 +43,16 @@ test "with less motion, a house that lacks any one brace is shown sagging, in a 
     tab.press("ctrl+z")
   }
 }
+
+test "the keyboard can tug a gumdrop either way, as the advice says to" {
+  tab = open_tab("/")
+  pipe(tab, "AD")
+  tab.click("Let go")
+  wait(13s)
+  tab.press_in("Gumdrop E", "left")
+  wait(500ms)
+  expect spot_on(tab, 4).x < 309.0 - 20.0
+  tab.press("right")
+  wait(500ms)
+  expect spot_on(tab, 4).x > 309.0 + 20.0
+}
