@@ -1,6 +1,7 @@
 import test_tabs { BrowserTab, open_tab, wait }
-import ../playing { pipe, spot_on }
-import ../rules/house { House, name_of }
+import vectors { vec2 }
+import ../playing { pipe, point, spot_on }
+import ../rules/house { House, letter, name_of }
 import ../rules/houses { houses }
 import ./pose { spot_of }
 
@@ -55,4 +56,33 @@ test "the keyboard can tug a gumdrop either way, as the advice says to" {
   tab.press("right")
   wait(500ms)
   expect spot_on(tab, 4).x > 309.0 + 20.0
+}
+
+test "an arrow key tugs any gumdrop as a drag that way does" {
+  set_time_limit(240s)
+  (key, way) = each(
+    ("left", vec2(-1.0, 0.0)),
+    ("right", vec2(1.0, 0.0)),
+    ("up", vec2(0.0, -1.0)),
+    ("down", vec2(0.0, 1.0)),
+  )
+  tab = open_tab("/")
+
+  // Each tug then starts from the same still picture.
+  tab.set_reduced_motion(true)
+  for joint in 0..houses[0].joints.size {
+    tab.press("g")
+    start = spot_on(tab, joint)
+    point(tab, start.x, start.y)
+    tab.pointer_down()
+    point(tab, start.x + 150.0 * way.x, start.y + 150.0 * way.y)
+    wait(400ms)
+    dragged = spot_on(tab, joint)
+    tab.pointer_up()
+    for _ in 0..2 { tab.press("g") }
+    tab.press_in("Gumdrop {letter(joint)}", key)
+    wait(400ms)
+    expect (spot_on(tab, joint) - dragged).length() <= (dragged - start).length() / 4.0
+    tab.press("g")
+  }
 }
