@@ -19,7 +19,10 @@ pub view Help() {
     <dialog.Dialog aria-labelledby="help-title" on.close={@is_open = false}>
       <h2 id="help-title" tabindex="-1" autofocus>"How to play"</h2>
       <Steps/>
-      <p>"With a keyboard, Tab goes to each brace and gumdrop, and Enter taps it."</p>
+      <p>
+        "With a keyboard, Tab goes to each brace and gumdrop, and Enter taps it. "
+        "Once you've let go, the arrow keys tug a gumdrop."
+      </p>
       <shortcuts.Sheet commands={commands.bindings}/>
       <footer>
         <button class="primary" on.click={@is_open = false}>"Back to the house"</button>

@@ -116,6 +116,7 @@ view Control(thing: Thing, label: Str, is_pressed: Bool? = none, children: view(
     aria-pressed={is_pressed}
     on.keydown.enter={if not event.repeat { touch.tap(thing) }}
     on.keydown.space.prevent={if not event.repeat { touch.tap(thing) }}
+    on.keydown={if thing is :gumdrop(joint) { touch.tug_by_key(joint, event) }}
     on.click={if event.click_count == 0 { touch.tap(thing) }}
   >
     children()

@@ -80,4 +80,14 @@ pub fn pull(toward: Spot) {
 
 pub fn stop_pulling() { @tug = none }
 
+pub action tug_briefly(joint: Size, toward: Spot) {
+  restart if running
+
+  grab(joint, toward)
+  await sleep(1s)
+
+  // The pointer may have taken over by now.
+  if @tug == (Tug { joint, toward }) { stop_pulling() }
+}
+
 fn prefers_stillness() -> Bool { Window.matches_media("(prefers-reduced-motion: reduce)") }

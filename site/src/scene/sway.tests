@@ -51,11 +51,18 @@ test "the keyboard can tug a gumdrop either way, as the advice says to" {
   tab.click("Let go")
   wait(13s)
   tab.press_in("Gumdrop E", "left")
-  wait(500ms)
+  wait(1s)
   expect spot_on(tab, 4).x < 309.0 - 20.0
   tab.press("right")
-  wait(500ms)
+  wait(1s)
   expect spot_on(tab, 4).x > 309.0 + 20.0
+
+  // The tug ends by itself, so the roof settles in one place whichever way it was pulled.
+  wait(13s)
+  hanging = spot_on(tab, 4)
+  tab.press("left")
+  wait(14s)
+  expect (spot_on(tab, 4) - hanging).length() < 2.0
 }
 
 test "an arrow key tugs any gumdrop as a drag that way does" {

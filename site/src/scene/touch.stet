@@ -17,6 +17,9 @@ const gumdrop_reach = 48.0
 const tag_reach: Spot = vec2(42.0, 18.0)
 const gumdrop_radius = 17.0
 
+// An arrow key tugs as hard as a drag of this length.
+const key_tug_length = 150.0
+
 pub var hand = Hand()
 
 // Where the pointer is, if it's on the board.
@@ -67,6 +70,21 @@ pub fn tap(thing: Thing) {
   @tip = none
   begin(thing)
   finish()
+}
+
+// Unless the house has been let go, the arrow keys are left to scroll the page.
+pub fn tug_by_key(joint: Size, event: KeyEvent) {
+  if not game.is_let_go or event.alt or event.ctrl or event.meta { return }
+  way: Spot = match event.key {
+    "ArrowLeft" => vec2(-1.0, 0.0)
+    "ArrowRight" => vec2(1.0, 0.0)
+    "ArrowUp" => vec2(0.0, -1.0)
+    "ArrowDown" => vec2(0.0, 1.0)
+    else => return
+  }
+
+  event.prevent_default()
+  sway.tug_briefly(joint, game.pose.spots[joint] + way * key_tug_length)
 }
 
 // Starting a brace steadies the house.
