@@ -37,7 +37,12 @@ pub fn bars_with(tab: BrowserTab, selector: Str, bars: Str) -> Text {
 pub fn spot_on(tab: BrowserTab, joint: Size) -> Spot {
   transform = tab.attribute(css("[aria-label='Gumdrop {letter(joint)}'] > .gumdrop"), "transform")
     else panic("a gumdrop has no place")
-  [x, y] = transform.replace("translate(", "").replace(")", "").split(',').list().filter_map(part => part.to_float())
+  [x, y] = transform
+      .replace("translate(", "")
+      .replace(")", "")
+      .split(',')
+      .list()
+      .filter_map(part => part.to_float())
     else panic("a place has two numbers")
   vec2(x, y)
 }

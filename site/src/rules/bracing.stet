@@ -182,6 +182,7 @@ pub fn Bracing.pipe(edit self, brace: Bar) fails Refusal {
   claim succeeds == (old @refusal(brace) is none)
   claim succeeds == old is_legal(@house, @braces, brace)
   claim if fails { identical(self, old self) } else { @braces == old @braces + [brace] }
+  claim if fails reason { reason.is_true_of(brace, @house, @braces) }
 
   if @refusal(brace) is some(refusal) { fail refusal }
   @braces.push(brace)

@@ -7,7 +7,12 @@ pub data Joint { at: Point, is_stuck: Bool = false }
 // A bar names its joints by their places in the list, lower first, so it has only one spelling.
 pub data Bar { from: Size, to: Size } where from <= to
 
-pub fn Bar.new(one: Size, other: Size) -> Bar { Bar { from: min(one, other), to: max(one, other) } }
+pub fn Bar.new(one: Size, other: Size) -> Bar {
+  // Every brace that's drawn by hand, or read from a save, reaches the rules through this.
+  claim (result.from, result.to) == (one, other) or (result.from, result.to) == (other, one)
+
+  Bar { from: min(one, other), to: max(one, other) }
+}
 
 pub fn Bar.ends_at(self, joint: Int) -> Bool { @from == joint or @to == joint }
 

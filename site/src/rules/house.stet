@@ -57,11 +57,12 @@ pub fn House.window_in_way(self, brace: Bar) -> Size? {
   @windows.find_where(window => window.blocks(brace.segment(@joints)))
 }
 
+// The 2 cm is written out, so that the claims don't take it from the code that they judge.
 pub spec fn House.runs_over(self, brace: Bar, joint: Int) -> Bool {
   0 <= joint < @joints.size
     and joint != brace.from
     and joint != brace.to
-    and enters_disc(brace.segment(@joints), @joints[joint].at, gumdrop_clearance)
+    and enters_disc(brace.segment(@joints), @joints[joint].at, 20)
 }
 
 pub fn House.gumdrop_in_way(self, brace: Bar) -> Size? {
