@@ -54,3 +54,36 @@ test "choosing the house that's already open keeps its undo" {
   tab.click("Undo")
   expect figures(tab) == "2 free motions | 80 cm of icing left"
 }
+
+test "Undo brings back what Start over took, after a visit to another house" {
+  tab = open_tab("/")
+  tab.click("Nutcracker Hall")
+  pipe(tab, "DH GK")
+  tab.press("s")
+  tab.click("Sugar Mill")
+  expect tab.is_disabled("Undo")
+  tab.click("Nutcracker Hall")
+  expect tab.is_enabled("Undo")
+  tab.click("Undo")
+  expect figures(tab) == "6 free motions | 128 cm of icing left"
+  tab.click("Undo")
+  expect figures(tab) == "7 free motions | 148 cm of icing left"
+  tab.click("Sugar Mill")
+  expect tab.is_disabled("Redo")
+  tab.click("Nutcracker Hall")
+  tab.click("Redo")
+  expect bars_with(tab, ".brace", "DH GK") == "DH GK"
+}
+
+test "Undo brings back what Start over took, after a reload" {
+  tab = open_tab("/")
+  tab.click("Nutcracker Hall")
+  pipe(tab, "DH GK")
+  for key in each("s", "s s g", "s ctrl+z ctrl+shift+z").words() { tab.press(key) }
+  for _ in 0..2 { tab.reload() }
+  expect figures(tab) == "8 free motions | 170 cm of icing left" and tab.is_enabled("Undo")
+  tab.click("Undo")
+  expect figures(tab) == "6 free motions | 128 cm of icing left"
+  tab.reload()
+  expect bars_with(tab, ".brace", "DH GK") == "DH GK" and tab.is_disabled("Undo")
+}
