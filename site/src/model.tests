@@ -3,9 +3,10 @@ import random
 import test_tabs { BrowserTab, css, open_tab }
 import ./playing { advice, pipe, text_of }
 import ./rules/frame { Bar }
-import ./rules/house { name_of }
+import ./rules/house { House, name_of }
 import ./rules/houses { houses }
 import ./rules/referee { Referee, every_pair }
+import ./undoing { Snapshot, Steps }
 import ./watching { count_on, drawn_on, expect_truth_on, ruling_of }
 
 with test_tabs
@@ -26,31 +27,33 @@ table Move     | weight: Size {
   go_next_door | 1
 }
 
+data Plot { house: House, icing: Snapshot = Snapshot {}, steps: Steps = Steps {} }
+
 type Model {
-  now: Referee,
-  next_door: Referee,
-  past: List<Referee> = [],
-  future: List<Referee> = [],
+  here: Plot,
+  next_door: Plot,
   is_let_go: Bool = false,
   best_stars: Map<Text, Int> = Map(),
 }
+
+fn Model.now(self) -> Referee { Referee { house: copy @here.house, braces: @here.icing.braces } }
 
 test "through a long game in each house, the count, the colors and the verdict are right" {
   set_time_limit(240s)
   number = each(0..houses.size)
   var model = Model {
-    now: Referee { house: houses[number] },
-    next_door: Referee { house: houses[(number + 1) % houses.size] },
+    here: Plot { house: houses[number] },
+    next_door: Plot { house: houses[(number + 1) % houses.size] },
   }
 
   tab = open_tab("/")
   tab.click(houses[number].name)
   for (move, pick) in game_for(number) {
     model.play(move, pick, tab)
-    expect drawn_on(tab) == model.now
+    expect drawn_on(tab) == model.now()
     expect tab.count(css("#board.let-go")) == Int(model.is_let_go)
     expect text_of(tab, "#total") == "{model.best_stars.values().sum()} of 36 stars"
-    expect_truth_on(tab, model.now)
+    expect_truth_on(tab, model.now())
   }
 }
 
@@ -75,40 +78,43 @@ fn Model.play(edit self, move: Move, pick: Int, tab: BrowserTab) {
     :let_go => {
       tab.click(if @is_let_go { "Keep piping" } else { "Let go" })
       @is_let_go = not @is_let_go
-      expect advice(tab) == ruling_of(@now, @is_let_go)
+      expect advice(tab) == ruling_of(@now(), @is_let_go)
     }
-    :undo => if @use_tool("Undo", @past.size > 0, tab) {
-      @future.push(replace(edit @now, @past.remove(@past.size - 1)))
+    :undo => if @use_tool("Undo", @here.steps.past.size > 0, tab) {
+      @here.steps.undo(edit @here.icing)
     }
-    :redo => if @use_tool("Redo", @future.size > 0, tab) {
-      @past.push(replace(edit @now, @future.remove(@future.size - 1)))
+    :redo => if @use_tool("Redo", @here.steps.future.size > 0, tab) {
+      @here.steps.redo(edit @here.icing)
     }
-    :start_over => if @use_tool("Start over", @now.braces.size > 0, tab) { @change_to([]) }
+    :start_over => if @use_tool("Start over", @now().braces.size > 0, tab) { @here.steps.start_over(edit @here.icing) }
     :hint => _ = @use_tool("Hint", true, tab)
     :reload => {
       tab.reload()
-      @open()
+      @here.steps = Steps.afresh(@here.icing)
+      @next_door.steps = Steps.afresh(@next_door.icing)
+      @is_let_go = false
     }
     :go_next_door => {
       tab.click(@next_door.house.name)
-      (@now, @next_door) = (@next_door, @now)
-      @open()
+      (@here, @next_door) = (@next_door, @here)
+      @is_let_go = false
     }
   }
 
   if @is_let_go {
-    edit best = @best_stars.get_or_insert(@now.house.name, 0)
-    best = max(best, @now.goals().count(is_met => is_met))
+    stars = @now().goals().count(is_met => is_met)
+    edit best = @best_stars.get_or_insert(@here.house.name, 0)
+    best = max(best, stars)
   }
 }
 
 fn Model.choices_for(self, move: Move) -> List<Bar> {
   match move {
-    :pipe_any => every_pair(@now.house)
-    :pipe_legal => @now.legal_braces()
-    :pipe_wasted => @now.legal_braces().filter(brace => @now.with_brace(brace).wasted().has(brace))
-    :pipe_recipe => @now.house.recipe.filter(brace => @now.allows(brace))
-    :nibble => @now.braces
+    :pipe_any => every_pair(@now().house)
+    :pipe_legal => @now().legal_braces()
+    :pipe_wasted => @now().legal_braces().filter(brace => @now().with_brace(brace).wasted().has(brace))
+    :pipe_recipe => @now().house.recipe.filter(brace => @now().allows(brace))
+    :nibble => @now().braces
     else => []
   }
 }
@@ -118,19 +124,19 @@ fn Model.pipe(edit self, brace: Bar, tab: BrowserTab) {
   pipe(tab, name_of(brace))
   expect count_on(tab) <= count_before
   @is_let_go = false
-  if @now.allows(brace) {
-    @change_to(@now.with_brace(brace).braces)
-    expect advice(tab) == ruling_of(@now, false)
+  if @now().allows(brace) {
+    @change_to(@now().with_brace(brace).braces)
+    expect advice(tab) == ruling_of(@now(), false)
   }
 }
 
 fn Model.nibble(edit self, brace: Bar, tab: BrowserTab) {
-  (count_before, is_wasted) = (count_on(tab), @now.wasted().has(brace))
+  (count_before, is_wasted) = (count_on(tab), @now().wasted().has(brace))
   kind = if is_wasted { "wasted brace" } else { "brace" }
   tab.press_in("Nibble {kind} {name_of(brace)}", "enter")
   expect count_on(tab) == count_before + Int(not is_wasted)
-  @change_to(@now.without(brace).braces)
-  if @is_let_go { expect advice(tab) == ruling_of(@now, true) }
+  @change_to(@now().without(brace).braces)
+  if @is_let_go { expect advice(tab) == ruling_of(@now(), true) }
 }
 
 // Returns whether it was used. Each tool takes hold of the house again.
@@ -143,9 +149,5 @@ fn Model.use_tool(edit self, label: Str, is_available: Bool, tab: BrowserTab) ->
 }
 
 fn Model.change_to(edit self, take braces: List<Bar>) {
-  @past.push(copy @now)
-  @future.clear()
-  @now.braces = braces
+  @here.steps.change(edit @here.icing, braces)
 }
-
-fn Model.open(edit self) { (@past, @future, @is_let_go) = ([], [], false) }

@@ -1,11 +1,11 @@
 // Plays one game from several tabs, and holds each of them to a plain model of it.
 import random
 import test_tabs { BrowserTab, css, open_tab }
-import ./playing { pipe }
-import ./rules/frame { Bar }
+import ./playing { bars_with, pipe }
 import ./rules/house { name_of }
 import ./rules/houses { houses }
 import ./rules/referee { Referee }
+import ./undoing { Snapshot, Steps }
 import ./watching { drawn_on, expect_truth_on }
 
 with test_tabs
@@ -13,66 +13,94 @@ with test_tabs
 table Move     | weight: Size {
   pipe         | 6
   nibble       | 2
-  start_over   | 1
-  undo         | 4
+  start_over   | 3
+  undo         | 5
+  redo         | 3
   let_go       | 1
-  go_next_door | 1
+  go_next_door | 3
+  reload       | 2
 }
 
-// The house that a tab has open, and the icing that its Undo would go back through.
-data Player { tab: BrowserTab, number: Size = 0, past: List<List<Bar>> = [] }
+// The house that a tab has open, and its steps in each house.
+data Player { tab: BrowserTab, number: Size = 0, steps: List<Steps> = [Steps {}, Steps {}] }
 
 test "each tab shows what the others piped, and no move or Undo takes away more than it should" {
   set_time_limit(240s)
   var dice = random.new(u64(each(0..3)))
   deck = Move.all.flat_map(move => List.filled(move.weight, move))
-  var village = houses[..2].map(house => Referee { house })
+  var village = [Snapshot {}, Snapshot {}], mover = 0
   var players = List.filled_by(3, _ => Player { tab: open_tab("/") })
-  for _ in 0..80 {
-    (mover, move) = (dice.below(players.size), deck[dice.below(deck.size)])
+  for _ in 0..120 {
+    // A tab makes several moves in a row, so that it has steps to lose.
+    if dice.below(3) == 0 { mover = dice.below(players.size) }
     number = players[mover].number
     before = copy village[number]
-    players[mover].play(move, dice.below(1000), edit village[number])
+    players[mover].play(deck[dice.below(deck.size)], dice.below(1000), edit village)
     for at in 0..players.size {
       edit player = players[at]
-      if at != mover and player.number == number and village[number] != before { player.past = [] }
+      if at != mover and village[number] != before {
+        player.steps[number] = Steps.afresh(village[number])
+      }
+
       expect drawn_on(player.tab).braces == village[player.number].braces
-      expect player.tab.is_disabled("Undo") == player.past.is_empty()
+      expect player.tab.is_disabled("Undo") == player.steps[player.number].past.is_empty()
+      expect player.tab.is_disabled("Redo") == player.steps[player.number].future.is_empty()
     }
   }
 
-  for player in players { expect_truth_on(player.tab, village[player.number]) }
+  for player in players {
+    expect_truth_on(player.tab, Referee {
+      house: houses[player.number],
+      braces: village[player.number].braces,
+    })
+  }
 }
 
-fn Player.play(edit self, move: Move, pick: Int, edit house: Referee) {
-  before = copy house.braces
+fn Player.play(edit self, move: Move, pick: Int, edit village: [Snapshot]) {
+  match move {
+    :let_go => @tab.press("g")
+    :go_next_door => {
+      @number = 1 - @number
+      @tab.click(houses[@number].name)
+    }
+    // A reload opens the house that any tab opened last.
+    :reload => {
+      @tab.reload()
+      @number = Size(drawn_on(@tab).house.name == houses[1].name)
+      @steps = village.map(Steps.afresh)
+    }
+    else => @change_icing(move, pick, edit village[@number])
+  }
+}
+
+fn Player.change_icing(edit self, move: Move, pick: Int, edit now: Snapshot) {
+  house = Referee { house: houses[@number], braces: copy now.braces }
   legal = house.legal_braces()
   match move {
     :pipe if legal.size > 0 => {
-      house.braces.push(legal[pick % legal.size])
-      pipe(@tab, name_of(legal[pick % legal.size]))
+      brace = legal[pick % legal.size]
+      @steps[@number].change(edit now, house.with_brace(brace).braces)
+      pipe(@tab, name_of(brace))
     }
-    :nibble if before.size > 0 => {
-      brace = house.braces.remove(pick % before.size)
+    :nibble if house.braces.size > 0 => {
+      brace = house.braces[pick % house.braces.size]
+      @steps[@number].change(edit now, house.without(brace).braces)
       @tab.press_in(css("g:has(> .brace[data-bar={name_of(brace)}])"), "enter")
     }
-    :pipe | :nibble => {}
     :start_over => {
-      house.braces.clear()
+      @steps[@number].start_over(edit now)
       @tab.press("s")
     }
     :undo => {
-      house.braces = @past.pop() else before
+      @steps[@number].undo(edit now)
       @tab.press("ctrl+z")
     }
-    :let_go => @tab.press("g")
-    :go_next_door => {
-      (@number, @past) = (1 - @number, [])
-      @tab.click(houses[@number].name)
+    :redo => {
+      @steps[@number].redo(edit now)
+      @tab.press("ctrl+shift+z")
     }
+    else => {}
   }
-
-  if move != :undo and house.braces != before { @past.push(before) }
 }
 
 // A tab that the browser has frozen isn't told what the others save.
@@ -90,4 +118,34 @@ test "no move in a tab that missed a save takes away the brace that it never sho
 
   tab.reload()
   expect tab.is_visible("Nibble brace CF")
+}
+
+test "another tab's change clears the steps of a house that isn't open, even if it's taken back" {
+  is_taken_back = each(false, true)
+  first = open_tab("/")
+  first.click("Nutcracker Hall")
+  pipe(first, "DH")
+  first.click("Sugar Mill")
+  pipe(first, "GH")
+  second = open_tab("/")
+  second.click("Nutcracker Hall")
+  pipe(second, "GK")
+  if is_taken_back { second.click("Undo") }
+  expect first.is_enabled("Undo")
+  first.click("Nutcracker Hall")
+  expect bars_with(first, ".brace", "DH GK") == if is_taken_back { "DH" } else { "DH GK" }
+  expect first.is_disabled("Undo")
+}
+
+test "undoing Start over in a tab that missed a save shows that save, and takes nothing away" {
+  tab = open_tab("/")
+  pipe(tab, "AD")
+  tab.press("s")
+  if each(false, true) { tab.reload() }
+  saved = `{"attempts":{"The Sliding Roof":{"braces":[[2,5]]}}}`
+  tab.store(:local, "icing-holds-it-up", saved, is_heard: false)
+  tab.click("Undo")
+  expect bars_with(tab, ".brace", "AD CF") == "CF" and tab.is_disabled("Undo")
+  tab.reload()
+  expect bars_with(tab, ".brace", "AD CF") == "CF"
 }
