@@ -16,8 +16,8 @@ pub const bindings: List<shortcuts.Command<Command>> =
 
 pub fn is_available(command: Command) -> Bool {
   match command {
-    :undo => game.history.can_undo()
-    :redo => game.history.can_redo()
+    :undo => game.draft.can_undo()
+    :redo => game.draft.can_redo()
     :start_over => not game.bracing.braces.is_empty()
     :let_go | :hint => true
   }

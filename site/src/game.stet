@@ -1,7 +1,6 @@
 // The house that's being played, and the moves that change it.
-import extra/undo { History }
+import ./draft { Draft }
 import ./progress
-import ./rules/bracing { Bracing }
 import ./rules/frame { Bar }
 import ./rules/groups { rigid_groups }
 import ./rules/hints { hint_for }
@@ -13,14 +12,15 @@ import ./words { News }
 
 // The house's place in the village.
 pub var number = progress.open_number()
-pub var bracing = as_it_was_left(progress.open_number())
+pub var draft = as_it_was_left(progress.open_number())
 pub var news = News.quiet
-pub var history = History<Bracing>.new()
 
-// The house's saved icing, as it is now, and as this tab last read or wrote it.
-live saved_braces = progress.braces_on(@bracing.house.name)
-var seen_braces = progress.braces_on(houses[progress.open_number()].name)
+// The other houses that this tab has had open, by their places.
+var set_aside = Map<Size, Draft>()
 
+live saved_icing = progress.icing_on(houses[@number].name)
+
+pub live bracing = @draft.bracing()
 pub live groups = rigid_groups(@bracing.freedom)
 pub live wasted = @bracing.wasted()
 pub live is_let_go = sway.support == :let_go
@@ -36,28 +36,35 @@ pub live pose = if sway.pose.homes.is_empty() {
 task begin { sway.introduce(@bracing.freedom) }
 
 task follow_other_tabs {
-  restart on @saved_braces
+  restart on @saved_icing
 
-  if @saved_braces == @seen_braces { return }
-  load()
+  if @draft.seen == @saved_icing { return }
+  @draft = as_it_was_left(@number)
   @news = :changed_elsewhere
   sway.hold_anew(@bracing.freedom)
 }
 
-fn as_it_was_left(chosen: Size) -> Bracing {
-  Bracing.with_braces(houses[chosen], progress.braces_on(houses[chosen].name))
+fn as_it_was_left(chosen: Size) -> Draft {
+  Draft(houses[chosen], progress.icing_on(houses[chosen].name))
 }
 
 pub fn open(chosen: Size) {
+  @set_aside[@number] = @draft
   @number = chosen
-  load()
+
+  // Steps from before another tab's change could erase its work.
+  @draft = match @set_aside.swap_remove(chosen) {
+    some(kept) if kept.seen == @saved_icing => kept
+    else => as_it_was_left(chosen)
+  }
+
   @news = :quiet
   progress.note_opened(@bracing.house.name)
   sway.introduce(@bracing.freedom)
 }
 
 pub fn pipe(brace: Bar) {
-  @history.change(edit @bracing, it => it.pipe(brace)) catch refusal {
+  @draft.pipe(brace) catch refusal {
     @news = :refused(brace, refusal)
     return
   }
@@ -68,22 +75,22 @@ pub fn pipe(brace: Bar) {
 // A house that has been let go stays that way, so a nibble can bring it down, or earn it a star.
 pub fn nibble(brace: Bar) {
   at = @bracing.braces.find(brace) else return
-  @history.change(edit @bracing, it => it.nibble(at))
+  @draft.nibble(at)
   @news = :nibbled(brace)
   save()
   if @is_let_go { let_go() } else { sway.hold_anew(@bracing.freedom) }
 }
 
 pub fn step_back() {
-  if @history.undo(edit @bracing) { show_new_icing() }
+  if @draft.undo() { show_new_icing() }
 }
 
 pub fn step_forward() {
-  if @history.redo(edit @bracing) { show_new_icing() }
+  if @draft.redo() { show_new_icing() }
 }
 
 pub fn start_over() {
-  @history.change(edit @bracing, it => it = Bracing(it.house))
+  @draft.start_over()
   show_new_icing()
 }
 
@@ -109,16 +116,8 @@ fn show_new_icing() {
   sway.hold_anew(@bracing.freedom)
 }
 
-// Undo starts afresh, or it could bring back another house, or erase another tab's work.
-fn load() {
-  @bracing = as_it_was_left(@number)
-  @seen_braces = @saved_braces
-  @history.clear()
-}
-
 // If this tab has missed another's save, that one wins, and follow_other_tabs then shows it.
 fn save() {
-  if progress.replace_braces(@bracing.house.name, @seen_braces, @bracing.braces) {
-    @seen_braces = @bracing.braces
-  }
+  icing = @draft.to_save()
+  if progress.replace_icing(@bracing.house.name, @draft.seen, icing) { @draft.seen = icing }
 }

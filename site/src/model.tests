@@ -36,7 +36,9 @@ type Model {
   best_stars: Map<Text, Int> = Map(),
 }
 
-fn Model.now(self) -> Referee { Referee { house: copy @here.house, braces: @here.icing.braces } }
+fn Model.now(self) -> Referee {
+  Referee { house: copy @here.house, braces: @here.icing.braces }
+}
 
 test "through a long game in each house, the count, the colors and the verdict are right" {
   set_time_limit(240s)
@@ -86,7 +88,9 @@ fn Model.play(edit self, move: Move, pick: Int, tab: BrowserTab) {
     :redo => if @use_tool("Redo", @here.steps.future.size > 0, tab) {
       @here.steps.redo(edit @here.icing)
     }
-    :start_over => if @use_tool("Start over", @now().braces.size > 0, tab) { @here.steps.start_over(edit @here.icing) }
+    :start_over => if @use_tool("Start over", @now().braces.size > 0, tab) {
+      @here.steps.start_over(edit @here.icing)
+    }
     :hint => _ = @use_tool("Hint", true, tab)
     :reload => {
       tab.reload()
@@ -112,7 +116,8 @@ fn Model.choices_for(self, move: Move) -> List<Bar> {
   match move {
     :pipe_any => every_pair(@now().house)
     :pipe_legal => @now().legal_braces()
-    :pipe_wasted => @now().legal_braces().filter(brace => @now().with_brace(brace).wasted().has(brace))
+    :pipe_wasted =>
+      @now().legal_braces().filter(brace => @now().with_brace(brace).wasted().has(brace))
     :pipe_recipe => @now().house.recipe.filter(brace => @now().allows(brace))
     :nibble => @now().braces
     else => []

@@ -1,6 +1,7 @@
 // What the browser remembers: the open house, and each house's icing and best stars.
 import json { Json }
 import storage
+import ./draft { Icing }
 import ./rules/frame { Bar }
 import ./rules/houses { houses }
 import ./rules/stars { Stars }
@@ -9,10 +10,22 @@ import ./rules/stars { Stars }
 data Progress { open_house: Text = "", attempts: Map<Text, Attempt> = Map() }
 Progress is Json
 
-data Attempt { braces: List<(Size, Size)> = [], best_stars: Stars = 0 }
+data Attempt {
+  braces: List<(Size, Size)> = [],
+  best_stars: Stars = 0,
+  cleared: List<(Size, Size)> = [],
+  changes: Int = 0,
+}
+
 Attempt is Json
 
-fn Attempt.bars(self) -> List<Bar> { @braces.map(((from, to)) => Bar(from, to)) }
+fn Attempt.icing(self) -> Icing {
+  Icing { braces: bars_of(@braces), cleared: bars_of(@cleared), changes: @changes }
+}
+
+fn bars_of(ends: [(Size, Size)]) -> List<Bar> { ends.map(((from, to)) => Bar(from, to)) }
+
+fn ends_of(bars: [Bar]) -> List<(Size, Size)> { bars.map(bar => (bar.from, bar.to)) }
 
 pub const most_stars = 3 * houses.size
 
@@ -26,19 +39,21 @@ pub fn open_number() -> Size {
 
 pub fn best_stars(house: Str) -> Stars { @saved.value.attempts.get(house)?.best_stars else 0 }
 
-pub fn braces_on(house: Str) -> List<Bar> {
-  attempt = @saved.value.attempts.get(house) else return []
-  attempt.bars()
+pub fn icing_on(house: Str) -> Icing {
+  attempt = @saved.value.attempts.get(house) else return Icing {}
+  attempt.icing()
 }
 
 pub fn note_opened(house: Str) { @saved.change(it => it.open_house = house) }
 
 // Saves nothing, and returns false, if the house's icing is no longer what the caller has seen.
-pub fn replace_braces(house: Str, seen: [Bar], braces: [Bar]) -> Bool {
+pub fn replace_icing(house: Str, seen: Icing, icing: Icing) -> Bool {
   @saved.change(it => {
     edit attempt = it.attempts.get_or_insert(house, Attempt {})
-    if attempt.bars() != seen { return false }
-    attempt.braces = braces.map(bar => (bar.from, bar.to))
+    if attempt.icing() != seen { return false }
+    attempt.braces = ends_of(icing.braces)
+    attempt.cleared = ends_of(icing.cleared)
+    attempt.changes = icing.changes
     true
   })
 }

@@ -54,10 +54,20 @@ test "saved braces that break the rules are left off" {
   expect figures(tab) == "0 free motions | 8 cm of icing left"
 }
 
+test "a game that was saved before Start over was kept opens with its stars and icing" {
+  tab = open_tab("/")
+  text = `{"open_house":"Nutcracker Hall","attempts":{"Nutcracker Hall":{"braces":[[3,7],[6,10]],"best_stars":2}}}`
+  tab.store(:local, "icing-holds-it-up", text)
+  tab.reload()
+  expect figures(tab) == "6 free motions | 128 cm of icing left" and tab.is_disabled("Undo")
+  expect text_of(tab, "#total") == "2 of 36 stars"
+}
+
 test "the game goes on while nothing can be saved, and is saved once there's room" {
   tab = open_tab("/")
   tab.set_storage_full(true)
   pipe(tab, "AD DE")
+  for house in ["Sugar Mill", "The Sliding Roof"] { tab.click(house) }
   tab.click("Undo")
   expect figures(tab) == "1 free motion | 39 cm of icing left"
   tab.set_storage_full(false)
