@@ -1,5 +1,7 @@
 import test_tabs { BrowserTab, css, open_tab, wait }
 import ./playing { advice, bars_with, click_at, figures, pipe, point, text_of }
+import ./rules/house { name_of }
+import ./watching { drawn_on }
 
 with test_tabs
 
@@ -34,4 +36,113 @@ test "a double click on a brace spares its neighbor, and one on Undo takes two s
   expect tab.count(css(".brace")) == 0
   tab.double_click("Undo")
   expect figures(tab) == "6 free motions | 114 cm of icing left"
+}
+
+// Two browsers play the same game, but one clicks twice wherever the other clicks once.
+data Twins { once: BrowserTab, twice: BrowserTab, is_phone: Bool }
+
+fn Twins.new(is_phone: Bool, house: Str, braces: Str) -> Twins {
+  twins = Twins { once: open_tab("/"), twice: open_tab("/", browser: "other"), is_phone }
+  twins.both(tab => {
+    tab.set_reduced_motion(true)
+    if is_phone { tab.resize(390, 600) }
+    tab.press_in(css("nav [aria-label='{house}']"), "enter")
+    pipe(tab, braces)
+  })
+
+  twins
+}
+
+fn Twins.both(self, step: fn(BrowserTab)) {
+  for tab in [@once, @twice] { step(tab) }
+}
+
+// The second click is a little off, as a real one is, and lands on whatever has come to be there.
+fn Twins.expect_alike(self, target: Str, across: F64, down: F64) {
+  before = state_of(@once)
+  @both(tab => {
+    box = tab.bounding_box(target)
+    (x, y) = (box.x + across * box.width, box.y + down * box.height)
+    hit_window(tab, x, y, @is_phone)
+    if tab == @twice {
+      wait(200ms)
+      hit_window(tab, x - 3.0, y + 3.0, @is_phone)
+    }
+  })
+
+  wait(1s)
+  expect state_of(@once) != before
+  expect state_of(@twice) == state_of(@once)
+}
+
+fn hit_window(tab: BrowserTab, x: F64, y: F64, is_finger: Bool) {
+  page = tab.bounding_box(css(".page"))
+  if is_finger {
+    tab.finger_down(css(".page"), x - page.x, y - page.y)
+    tab.finger_up()
+  } else {
+    tab.point_at(css(".page"), x - page.x, y - page.y)
+    tab.pointer_down()
+    tab.pointer_up()
+  }
+}
+
+fn state_of(tab: BrowserTab) -> Text {
+  braces = drawn_on(tab).braces.map(name_of).join(" ")
+  "{braces}, {tab.count(css(".nozzle"))} begun, {tab.screen()}"
+}
+
+test "a double click or tap anywhere along a brace or its tag does just what one does" {
+  set_time_limit(240s)
+  twins = Twins(each(false, true), "Nutcracker Hall", "FS FR FO OR")
+  for moment in ["held", "let go", "half piped"] {
+    for share in [0.13, 0.5, 0.87] {
+      twins.both(tab => {
+        if moment == "let go" { tab.press("g") }
+        if moment == "half piped" { pipe(tab, "A") }
+      })
+
+      // FR rises to the right, so it lies along this diagonal of its box.
+      twins.expect_alike(css("[data-bar=FR] .ribbon"), share, 1.0 - share)
+      twins.both(tab => if tab.count(css(".brace")) < 4 { tab.press("ctrl+z") })
+    }
+  }
+}
+
+test "a double click or tap on either end of a main button does just what one does" {
+  set_time_limit(240s)
+  twins = Twins(each(false, true), "The Sliding Roof", "AD CF")
+  across = each(0.1, 0.9)
+  for button in ["Let go", "Keep piping", "Let go", "Next house", "Let go", "Keep piping"] {
+    // On a phone, Next house then scrolls the board under the finger.
+    twins.both(tab => tab.scroll_by(css(".buttons"), 0.0, 400.0))
+    twins.expect_alike(button, across, 0.5)
+  }
+}
+
+test "quick clicks in different places are two" {
+  tab = open_tab("/")
+  pipe(tab, "AD CF")
+  for (x, y) in [(400.0, 445.0), (357.0, 257.0)] { click_at(tab, x, y) }
+  expect tab.count(css(".brace")) == 0
+  tab.double_click("Undo")
+  button = tab.bounding_box("Let go")
+  for x in [200.0, 230.0] { hit_window(tab, button.x + x, button.y + 25.0, false) }
+  expect text_of(tab, "h2") == "Baker's Cottage"
+}
+
+test "quick taps from gumdrop to gumdrop, on Undo and Redo, and on the keys all count" {
+  set_time_limit(120s)
+  tab = open_tab("/")
+  for gumdrop in "ADDE".chars { tab.tap("Gumdrop {gumdrop}") }
+  for (tool, braces) in [("Undo", ""), ("Redo", "AD DE")] {
+    for _ in 0..2 { tab.tap(tool) }
+    expect bars_with(tab, ".brace", "AD DE") == braces
+  }
+
+  tab.double_click("Let go")
+  for at, key in ["enter", "enter", "g", "g"] {
+    tab.press(key)
+    expect tab.count(css("#board.let-go")) == at % 2
+  }
 }
