@@ -1,6 +1,7 @@
 // The recipe card beside the house, with its figures and its buttons.
 import icons { Icon }
 import ./commands { Command }
+import ./doubles
 import ./game
 import ./rules/houses { houses }
 import ./rules/stars { Goal }
@@ -99,12 +100,28 @@ view Buttons() {
       class="main"
       class.primary={not game.stands}
       class.ready={game.bracing.passes() and not game.is_let_go}
-      on.click={commands.run(:let_go)}
+      on.click={
+        count_once(event)
+        commands.run(:let_go)
+      }
     >
       if game.is_let_go { "Keep piping" } else { "Let go" }
     </button>
     if game.stands and game.number + 1 < houses.size {
-      <button class="main primary" on.click={commands.open(game.number + 1)}>"Next house"</button>
+      <button
+        class="main primary"
+        on.click={
+          count_once(event)
+          commands.open(game.number + 1)
+        }
+      >
+        "Next house"
+      </button>
     }
   </div>
+}
+
+// A key's click has no count, and no place.
+fn count_once(click: PointerEvent) {
+  if click.click_count > 0 { doubles.count_once(click) }
 }

@@ -45,7 +45,7 @@ fn Twins.new(is_phone: Bool, house: Str, braces: Str) -> Twins {
   twins = Twins { once: open_tab("/"), twice: open_tab("/", browser: "other"), is_phone }
   twins.both(tab => {
     tab.set_reduced_motion(true)
-    if is_phone { tab.resize(390, 600) }
+    if is_phone { tab.resize(390, 800) }
     tab.press_in(css("nav [aria-label='{house}']"), "enter")
     pipe(tab, braces)
   })

@@ -78,7 +78,8 @@ fn Model.play(edit self, move: Move, pick: Int, tab: BrowserTab) {
     }
     :nibble => if choices.size > 0 { @nibble(choices[pick % choices.size], tab) }
     :let_go => {
-      tab.click(if @is_let_go { "Keep piping" } else { "Let go" })
+      // No time passes here, so two clicks in a row would be one.
+      tab.press_in(if @is_let_go { "Keep piping" } else { "Let go" }, "enter")
       @is_let_go = not @is_let_go
       expect advice(tab) == ruling_of(@now(), @is_let_go)
     }

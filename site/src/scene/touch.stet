@@ -1,5 +1,6 @@
 // Follows the pointer and the keys on the board, and makes the moves that they add up to.
 import vectors { vec2 }
+import ../doubles
 import ../game
 import ../rules/frame { Bar }
 import ../rules/geometry { board_width }
@@ -28,10 +29,14 @@ pub var tip: Spot? = none
 // Only the pointer that went down last is followed, so a second finger calls off the first's brace.
 var pointer: Int? = none
 
+// This holds even for a press that only ends a half-piped brace, since a second one would nibble.
+var is_press_on_brace = false
+
 pub fn press(event: PointerEvent) {
   if event.button != 0 or @pointer is not none { cancel() }
   if event.button != 0 { return }
   @pointer = event.id
+  @is_press_on_brace = brace_at(spot_at(event)) is not none
   @tip = spot_at(event)
   match thing_at(spot_at(event)) {
     :gumdrop(joint) if game.is_let_go => sway.grab(joint, spot_at(event))
@@ -51,6 +56,7 @@ pub fn release(event: PointerEvent) {
   @pointer = none
   sway.stop_pulling()
   finish()
+  if @is_press_on_brace { doubles.count_once(event) }
 }
 
 pub fn leave() {
@@ -104,18 +110,18 @@ fn finish() {
 fn spot_at(event: PointerEvent) -> Spot { vec2(event.x, event.y) * F64(board_width) / event.width }
 
 fn thing_at(spot: Spot) -> Thing {
-  if @hand.anchor is none and tag_at(spot) is some(brace) { return :brace(brace) }
-  if game.pose.gumdrop_near(spot, gumdrop_core) is some(joint) { return :gumdrop(joint) }
-  if @hand.anchor is none
-      and game.pose.bar_near(game.bracing.braces, spot, brace_reach) is some(brace) {
-    return :brace(brace)
-  }
-
+  if @hand.anchor is none and brace_at(spot) is some(brace) { return :brace(brace) }
   if game.pose.gumdrop_near(spot, gumdrop_reach) is some(joint) {
     :gumdrop(joint)
   } else {
     :nothing
   }
+}
+
+fn brace_at(spot: Spot) -> Bar? {
+  if tag_at(spot) is some(brace) { return brace }
+  if game.pose.gumdrop_near(spot, gumdrop_core) is not none { return none }
+  game.pose.bar_near(game.bracing.braces, spot, brace_reach)
 }
 
 fn tag_at(spot: Spot) -> Bar? {
