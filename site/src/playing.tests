@@ -46,3 +46,6 @@ pub fn spot_on(tab: BrowserTab, joint: Size) -> Spot {
     else panic("a place has two numbers")
   vec2(x, y)
 }
+
+// The letters of the gumdrops that are marked loose.
+pub fn loose_on(tab: BrowserTab) -> Text { tab.texts(css(".gumdrop:has(.loose)")).join("") }
