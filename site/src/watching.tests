@@ -1,8 +1,8 @@
 // Reads the page as a player would, and holds what it shows to the referee's rulings.
 import test_tabs { BrowserTab, css }
-import ./playing { advice, figures, text_of }
+import ./playing { advice, figures, loose_on, text_of }
 import ./rules/frame { Bar }
-import ./rules/house { bars_named, name_of }
+import ./rules/house { bars_named, letter, name_of }
 import ./rules/houses { houses }
 import ./rules/referee { Referee }
 
@@ -25,6 +25,7 @@ pub fn count_on(tab: BrowserTab) -> Int {
 pub fn expect_truth_on(tab: BrowserTab, referee: Referee) {
   expect_figures(tab, referee)
   expect_colors(tab, referee)
+  expect_marks(tab, referee)
   expect_verdict(tab, referee)
 }
 
@@ -53,6 +54,14 @@ fn expect_just(tab: BrowserTab, selector: Str, bars: [Bar]) {
   if bars.is_empty() { return }
   expect tab.count(css(bars.map(bar => "{selector}[data-bar={name_of(bar)}]").join(", ")))
     == bars.size
+}
+
+// Once the house is let go, a gumdrop looks and sounds loose just if it can move.
+fn expect_marks(tab: BrowserTab, referee: Referee) {
+  moving = if tab.count(css("#board.let-go")) == 1 { referee.moving_joints() } else { [] }
+  letters = moving.map(joint => letter(joint))
+  expect loose_on(tab) == letters.join("")
+  expect tab.texts(css("[aria-label^=Gumdrop][aria-label$=', loose']")) == letters
 }
 
 fn expect_verdict(tab: BrowserTab, referee: Referee) {
