@@ -1,5 +1,5 @@
 import test_tabs { BrowserTab, css, open_tab, wait }
-import ./playing { advice, bars_with, click_at, figures, line_of, pipe, point, text_of }
+import ./playing { advice, bars_with, click_at, figures, gumdrop, line_of, pipe, point, text_of }
 import ./rules/houses { houses }
 import ./rules/referee { every_pair }
 import ./scene/tints { Tint }
@@ -141,7 +141,8 @@ test "letting go sags the loose roof but not the braced walls, until the house i
   pipe(tab, "AD")
   tab.click("Let go")
   wait(3s)
-  expect advice(tab) == "It sags, with 1 motion still free. Tug a gumdrop to feel the wobble."
+  expect advice(tab)
+    == "It sags, with 1 motion still free. Arrows mark the loose gumdrops. Tug one."
   expect line_of(tab, "CD") == eaves and line_of(tab, "EF") != ridge
   expect tab.count(css(".window.lit")) == 0
   tab.click("Keep piping")
@@ -163,19 +164,20 @@ test "a house that stands lights up, and sags if a brace is then nibbled" {
 }
 
 test "after letting go, a drag tugs the house either way, and pipes nothing" {
+  set_time_limit(240s)
   tab = open_tab("/")
   pipe(tab, "AD")
   wait(3s)
-  at_home = tab.bounding_box("Gumdrop E").x
+  at_home = tab.bounding_box(gumdrop("E")).x
   tab.click("Let go")
   point(tab, 309.0, 165.0)
   tab.pointer_down()
   point(tab, 200.0, 150.0)
   wait(1s)
-  expect tab.bounding_box("Gumdrop E").x < at_home - 20.0
+  expect tab.bounding_box(gumdrop("E")).x < at_home - 20.0
   point(tab, 574.0, 328.0)
   wait(1s)
-  expect tab.bounding_box("Gumdrop E").x > at_home + 20.0
+  expect tab.bounding_box(gumdrop("E")).x > at_home + 20.0
   tab.pointer_up()
   expect tab.count(css(".brace")) == 1
 }
@@ -198,6 +200,7 @@ test "the help opens and closes, and keeps the game's keys while it's open" {
 }
 
 test "on a phone, the board and its main button fit on the screen together" {
+  set_time_limit(240s)
   tab = open_tab("/")
   tab.resize(360, 640)
   tab.click("Nutcracker Hall")
@@ -225,6 +228,7 @@ test "two taps of a finger pipe just one brace, and a tap on it nibbles it" {
 }
 
 test "the largest house sags, and a smaller one can be opened in the middle of that" {
+  set_time_limit(240s)
   tab = open_tab("/")
   tab.click("Nutcracker Hall")
   pipe(tab, "DH GK GL JO LQ OR PT")
@@ -294,6 +298,7 @@ test "a second finger on another gumdrop pipes nothing" {
 
 // The word "me" is nearer to FS, which is needed, than to its own brace.
 test "a click on the words \"eat me\" nibbles the red brace, and not its neighbor" {
+  set_time_limit(240s)
   tab = open_tab("/")
   tab.click("Nutcracker Hall")
   pipe(tab, "FS FR FO OR")

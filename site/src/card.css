@@ -35,6 +35,7 @@ li { display: flex; align-items: center; gap: 0.5rem; margin: 0 }
 
 .key { display: grid; grid-template-columns: 1fr 1fr; gap: 0.15rem 0.5rem; font-size: 0.8rem; white-space: nowrap }
 .key i { flex: none; width: 24px; height: 11px; border: 2px solid var(--cocoa); border-radius: 6px; background: var(--tint, var(--biscuit)) }
+.key svg { flex: none; width: 24px; scale: 1.15 }
 .key .pastels { background: linear-gradient(90deg, #ff9ccb 33%, #7cc8ff 33% 67%, #fff066 67%) }
 .key .spare { border-color: var(--cherry); background: white }
 

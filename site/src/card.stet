@@ -5,6 +5,7 @@ import ./doubles
 import ./game
 import ./rules/houses { houses }
 import ./rules/stars { Goal }
+import ./scene/sweets { LooseMark }
 
 pub view Card() {
   <section class="recipe" aria-label="Recipe card">
@@ -75,11 +76,12 @@ view Goals() {
 }
 
 view Key() {
-  <ul class="key" aria-label="What the colors mean">
+  <ul class="key" aria-label="What the colors and marks mean">
     <li><i></i>"Floppy"</li>
     <li><i class="pastels"></i>"Rigid, but moves"</li>
     <li><i data-tint="mint"></i>"Set firm"</li>
     <li><i class="spare"></i>"Wasted icing"</li>
+    <li><svg viewBox="-21 12 42 21" aria-hidden="true"><LooseMark/></svg>"Loose: it can move"</li>
   </ul>
 }
 

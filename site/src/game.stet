@@ -25,6 +25,7 @@ pub live groups = rigid_groups(@bracing.freedom)
 pub live wasted = @bracing.wasted()
 pub live is_let_go = sway.support == :let_go
 pub live stands = @is_let_go and @bracing.passes()
+pub live marked_loose: List<Size> = if @is_let_go { @bracing.loose_joints() } else { [] }
 
 // The sway has no house until the page has begun.
 pub live pose = if sway.pose.homes.is_empty() {

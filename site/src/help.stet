@@ -50,7 +50,8 @@ view Steps() {
     </li>
     <li>
       <b>"Let go. "</b>
-      "If the house sags, tug its gumdrops to find what's loose. If it stands, it earns a star, "
+      "If the house sags, a two-way arrow marks each gumdrop that can move, however little. "
+      "Tug one to feel the wobble. If the house stands, it earns a star, "
       "with another for the fewest braces, and a third for the least icing."
     </li>
   </ol>

@@ -4,9 +4,12 @@ import vectors { vec2 }
 import ./rules/house { letter }
 import ./scene/pose { Spot }
 
+// Finds a gumdrop whether or not it's called loose.
+pub fn gumdrop(name: Str) -> Text { css("[aria-label^='Gumdrop {name}']") }
+
 // Pipes braces such as "AD CF", with the keyboard.
 pub fn pipe(tab: BrowserTab, braces: Str) {
-  for letter in braces.replace(" ", "").chars { tab.press_in("Gumdrop {letter}", "enter") }
+  for letter in braces.replace(" ", "").chars { tab.press_in(gumdrop("{letter}"), "enter") }
 }
 
 pub fn point(tab: BrowserTab, x: F64, y: F64) { tab.point_at(css("#board"), x, y) }
@@ -35,7 +38,7 @@ pub fn bars_with(tab: BrowserTab, selector: Str, bars: Str) -> Text {
 
 // Where a gumdrop is drawn.
 pub fn spot_on(tab: BrowserTab, joint: Size) -> Spot {
-  transform = tab.attribute(css("[aria-label='Gumdrop {letter(joint)}'] > .gumdrop"), "transform")
+  transform = tab.attribute(css("[aria-label^='Gumdrop {letter(joint)}'] > .gumdrop"), "transform")
     else panic("a gumdrop has no place")
   [x, y] = transform
       .replace("translate(", "")

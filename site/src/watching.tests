@@ -87,7 +87,7 @@ pub fn ruling_of(referee: Referee, is_let_go: Bool) -> Text {
   [stands, is_fewest, is_least] = referee.goals()
   if is_let_go {
     if not stands {
-      return "It sags, with {motions} still free. Tug a gumdrop to feel the wobble."
+      return "It sags, with {motions} still free. Arrows mark the loose gumdrops. Tug one."
     }
 
     if not is_fewest { return "It stands! Nibble a red brace to earn more stars." }

@@ -49,7 +49,7 @@ fn verdict(bracing: Bracing) -> Text {
   motions = bracing.free_motions().with_noun("motion", "motions")
   excess = bracing.icing_used() - bracing.house.least_icing()
   match stars_for(bracing) {
-    0 => "It sags, with {motions} still free. Tug a gumdrop to feel the wobble."
+    0 => "It sags, with {motions} still free. Arrows mark the loose gumdrops. Tug one."
     1 => "It stands! Nibble a red brace to earn more stars."
     2 => "It stands, on the fewest braces! It can be done with {excess} cm less icing."
     else => "It stands, on the least icing possible. Three stars!"

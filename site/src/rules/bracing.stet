@@ -2,7 +2,9 @@
 import ./frame { Bar }
 import ./freedom { Freedom }
 import ./house { House }
-import ./motion { Motion, is_rigid, is_spare, motion_count, stops_nothing, wastes_nothing }
+import ./motion {
+  Motion, is_rigid, is_spare, motion_count, stays_put, stops_nothing, wastes_nothing,
+}
 import ./proofs/counting
 
 pub type Refusal =
@@ -101,6 +103,23 @@ pub fn Bracing.passes(self) -> Bool {
   claim if result { @braces.size >= @fewest_braces() }
 
   @free_motions() == 0
+}
+
+pub fn Bracing.loose_joints(self) -> List<Size> {
+  // A gumdrop is called loose just if it can move, however little.
+  claim every joint in 0..@house.joints.size {
+    result.has(joint) == not stays_put(@house.joints, @house.sticks + @braces, joint)
+  }
+
+  // A house that sags always has something to show for it, and one that stands never does.
+  claim result.is_empty() == @passes()
+
+  var loose = List<Size>()
+  for joint in 0..@house.joints.size {
+    if @freedom.can_move(joint) { loose.push(joint) }
+  }
+
+  loose
 }
 
 pub fn Bracing.is_wasted(self, at: Size) -> Bool {

@@ -78,8 +78,16 @@ view Braces() {
 view Gumdrops() {
   for at, joint in @house.joints key at {
     is_anchor = touch.hand.anchor == at
-    <Control thing={:gumdrop(at)} label="Gumdrop {letter(at)}" is_pressed={is_anchor}>
-      <Gumdrop joint={at} spot={game.pose.spots[at]} is_stuck={joint.is_stuck} ring={ring_for(at)}/>
+    is_loose = game.marked_loose.has(Size(at))
+    state = if is_loose { ", loose" } else { "" }
+    <Control thing={:gumdrop(at)} label="Gumdrop {letter(at)}{state}" is_pressed={is_anchor}>
+      <Gumdrop
+        joint={at}
+        spot={game.pose.spots[at]}
+        is_stuck={joint.is_stuck}
+        is_loose={is_loose}
+        ring={ring_for(at)}
+      />
     </Control>
   }
 }

@@ -1,5 +1,5 @@
 import test_tabs { css, open_tab, wait }
-import ../playing { advice, loose_on, pipe, text_of }
+import ../playing { advice, click_at, loose_on, pipe, spot_on, text_of }
 
 with test_tabs
 
@@ -27,10 +27,22 @@ test "the marks follow each nibble, are explained, and go when the house is held
   tab.press_in("Nibble brace CF", "enter")
   expect loose_on(tab) == "EF"
   expect advice(tab).contains("Arrows mark the loose gumdrops.")
-  expect text_of(tab, ".key li:has(.loose)") == "Loose gumdrop"
+  expect text_of(tab, ".key li:has(.loose)") == "Loose: it can move"
   tab.press_in("Nibble brace AD", "enter")
   expect loose_on(tab) == "CDEF"
   wait(1s)
   tab.click("Keep piping")
   expect loose_on(tab) == ""
+}
+
+test "a press on a mark is for its gumdrop, and not for a brace that runs under it" {
+  set_time_limit(120s)
+  tab = open_tab("/")
+  tab.set_reduced_motion(true)
+  tab.click("Nutcracker Hall")
+  pipe(tab, "FR")
+  tab.press("g")
+  spot = spot_on(tab, 17)
+  click_at(tab, spot.x - 10.0, spot.y + 30.0)
+  expect tab.count(css(".brace")) == 1 and tab.is_visible("Gumdrop R, loose")
 }

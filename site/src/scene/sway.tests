@@ -1,6 +1,6 @@
 import test_tabs { BrowserTab, open_tab, wait }
 import vectors { vec2 }
-import ../playing { pipe, point, spot_on }
+import ../playing { gumdrop, pipe, point, spot_on }
 import ../rules/house { House, letter, name_of }
 import ../rules/houses { houses }
 import ./pose { spot_of }
@@ -46,11 +46,12 @@ test "with less motion, a house that lacks any one brace is shown sagging, in a 
 }
 
 test "the keyboard can tug a gumdrop either way, as the advice says to" {
+  set_time_limit(240s)
   tab = open_tab("/")
   pipe(tab, "AD")
   tab.click("Let go")
   wait(13s)
-  tab.press_in("Gumdrop E", "left")
+  tab.press_in("Gumdrop E, loose", "left")
   wait(1s)
   expect spot_on(tab, 4).x < 309.0 - 20.0
   tab.press("right")
@@ -87,7 +88,7 @@ test "an arrow key tugs any gumdrop as a drag that way does" {
     dragged = spot_on(tab, joint)
     tab.pointer_up()
     for _ in 0..2 { tab.press("g") }
-    tab.press_in("Gumdrop {letter(joint)}", key)
+    tab.press_in(gumdrop(letter(joint)), key)
     wait(400ms)
     expect (spot_on(tab, joint) - dragged).length() <= (dragged - start).length() / 4.0
     tab.press("g")

@@ -30,6 +30,8 @@ polyline { fill: none; stroke-linecap: round }
 .jelly { fill: var(--flavor); stroke: var(--cocoa); stroke-width: 2.5 }
 .sugar { fill: none; stroke: white; stroke-width: 2.2; stroke-dasharray: 0 5; stroke-linecap: round }
 .drift { fill: white }
+.loose rect { fill: var(--night); stroke: white; stroke-width: 1.5 }
+.loose path { fill: white }
 text { fill: var(--cocoa); font-size: 14px; font-weight: 700; text-anchor: middle }
 
 @media (max-width: 36rem) {

@@ -38,7 +38,7 @@ pub view Brace(bar: Bar, pose: Pose, is_wasted: Bool, is_pointed_at: Bool, is_in
 
 pub type Ring = bare | chosen | reachable | blocking
 
-pub view Gumdrop(joint: Size, spot: Spot, is_stuck: Bool, ring: Ring) {
+pub view Gumdrop(joint: Size, spot: Spot, is_stuck: Bool, is_loose: Bool, ring: Ring) {
   <g class="gumdrop flavor-{joint % 5}" transform="translate({coordinates(spot)})">
     <circle class="ring {ring.name}" r="26"/>
     <path class="jelly" d="M-17 10c0-36 34-36 34 0q0 6-17 6t-17-6z"/>
@@ -46,6 +46,15 @@ pub view Gumdrop(joint: Size, spot: Spot, is_stuck: Bool, ring: Ring) {
     if is_stuck {
       <path class="drift" d="M-30 22q4-13 15-10q7-3 15 1q8-4 15-1q11-3 15 10z"/>
     }
+    if is_loose { <LooseMark/> }
     <text y="6" aria-hidden="true">{letter(joint)}</text>
+  </g>
+}
+
+// A two-way arrow, on a plate that hangs under a gumdrop.
+pub view LooseMark() {
+  <g class="loose">
+    <rect x="-20" y="13" width="40" height="19" rx="4"/>
+    <path d="M-17 22.5l10-7v5h14v-5l10 7l-10 7v-5h-14v5z"/>
   </g>
 }

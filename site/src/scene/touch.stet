@@ -18,6 +18,9 @@ const gumdrop_reach = 48.0
 const tag_reach: Spot = vec2(42.0, 18.0)
 const gumdrop_radius = 17.0
 
+// The mark under a loose gumdrop is part of it, and reaches this far across and down on a phone.
+const mark_reach: Spot = vec2(26.0, 42.0)
+
 // An arrow key tugs as hard as a drag of this length.
 const key_tug_length = 150.0
 
@@ -120,11 +123,18 @@ fn thing_at(spot: Spot) -> Thing {
 
 fn brace_at(spot: Spot) -> Bar? {
   if tag_at(spot) is some(brace) { return brace }
-  if game.pose.gumdrop_near(spot, gumdrop_core) is not none { return none }
+  if game.pose.gumdrop_near(spot, gumdrop_core) is not none or is_on_mark(spot) { return none }
   game.pose.bar_near(game.bracing.braces, spot, brace_reach)
 }
 
 fn tag_at(spot: Spot) -> Bar? {
   if game.pose.gumdrop_near(spot, gumdrop_radius) is not none { return none }
   game.pose.middle_near(game.wasted, spot, tag_reach)
+}
+
+fn is_on_mark(spot: Spot) -> Bool {
+  game.marked_loose.any(joint => {
+    offset = spot - game.pose.spots[joint]
+    offset.x.abs() <= mark_reach.x and 0.0 <= offset.y <= mark_reach.y
+  })
 }
