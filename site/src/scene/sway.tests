@@ -1,6 +1,6 @@
-import test_tabs { BrowserTab, open_tab, wait }
+import test_tabs { BrowserTab, css, open_tab, wait }
 import vectors { vec2 }
-import ../playing { gumdrop, pipe, point, spot_on }
+import ../playing { figures, gumdrop, pipe, point, spot_on }
 import ../rules/house { House, letter, name_of }
 import ../rules/houses { houses }
 import ./pose { spot_of }
@@ -93,4 +93,31 @@ test "an arrow key tugs any gumdrop as a drag that way does" {
     expect (spot_on(tab, joint) - dragged).length() <= (dragged - start).length() / 4.0
     tab.press("g")
   }
+}
+
+test "the keep sags plainly, and its gumdrops stay wholly on the board, on a phone too" {
+  set_time_limit(240s)
+  tab = open_tab("/")
+  tab.resize(each(1280, 390), 800)
+  tab.set_frame_rate(10)
+  tab.click("Marzipan Keep")
+  pipe(tab, "JR LR OR QS ST")
+  expect figures(tab) == "1 free motion | 3 cm of icing left"
+  wait(3s)
+  tab.press("g")
+  var deepest = 0.0
+  for step in 0..26 {
+    wait(500ms)
+    if step < 6 {
+      deepest = max(deepest, (spot_on(tab, 12) - vec2(62.0, 138.0)).length())
+    }
+
+    board = tab.bounding_box(css("#board"))
+    for box in tab.bounding_boxes(css(".jelly, .gumdrop .loose")) {
+      expect board.x < box.x and box.x + box.width < board.x + board.width
+      expect board.y < box.y and box.y + box.height < board.y + board.height
+    }
+  }
+
+  expect deepest > 20.0
 }
