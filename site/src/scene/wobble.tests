@@ -125,3 +125,33 @@ test "a bare house that's been hauled about goes home once it's held" {
   _ = wobble.watch(:held)
   expect wobble.furthest_sag() < 0.5
 }
+
+// On a phone, a gumdrop and its mark reach 27 mm to either side, 24 up and 43 down.
+fn Wobble.expect_in_view(edit self, seconds: Int) {
+  for _ in 0..60 * seconds {
+    @advance(1.0 / 60.0, :let_go)
+    for spot in @pose.spots { expect 27.0 <= spot.x <= 773.0 and 24.0 <= spot.y <= 597.0 }
+    expect @bars.all(((bar, _)) => @change_in(bar) < 0.5)
+  }
+}
+
+test "however a house is piped, every gumdrop stays in view in every frame of its sag" {
+  set_time_limit(240s)
+  house = houses[each(0..houses.size)]
+  for at, bracing in random_bracings(house, 6) + [Bracing(house)] {
+    var wobble = Wobble(bracing.freedom)
+
+    // It may be let go while it's still shaking from its last brace.
+    if at % 2 == 0 { wobble.nudge() }
+    wobble.expect_in_view(12)
+  }
+}
+
+test "a house that's been hauled to an edge is in view once the tug ends" {
+  set_time_limit(120s)
+  house = houses[each(0..houses.size)]
+  var wobble = Wobble(Bracing(house).bare)
+  toward = each(vec2(-200.0, 300.0), vec2(1000.0, 300.0), vec2(400.0, -200.0), vec2(400.0, 900.0))
+  wobble.advance(2.0, :let_go, tug: Tug { joint: house.joints.size - 2, toward })
+  wobble.expect_in_view(3)
+}
