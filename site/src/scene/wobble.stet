@@ -4,6 +4,7 @@
 import vectors { vec2 }
 import ../rules/frame { Bar }
 import ../rules/freedom { Freedom }
+import ../rules/geometry { board_height, board_width }
 import ./pose { Pose, Spot }
 
 // Lengths are in millimeters, and times in seconds.
@@ -14,6 +15,11 @@ const gust = 520.0
 const gust_seconds = 3.5
 const strongest_tug = 2500.0
 const nudge_speed = 150.0
+
+// A house leans on the edges of the board. These leave room for a gumdrop and its mark on a phone,
+// where they're largest.
+const top_left: Spot = vec2(28.0, 28.0)
+const bottom_right: Spot = vec2(F64(board_width) - 28.0, F64(board_height) - 44.0)
 
 pub type Support = held | let_go
 
@@ -99,7 +105,11 @@ fn Wobble.step(edit self, seconds: F64, support: Support, tug: Tug?) {
   }
 
   restore_lengths(edit @pose.spots, @spans, @give)
-  for _ in 0..passes_per_step { restore_lengths(edit @pose.spots, @bars, @give) }
+  for _ in 0..passes_per_step {
+    for edit spot in @pose.spots { spot = spot.max(top_left).min(bottom_right) }
+    restore_lengths(edit @pose.spots, @bars, @give)
+  }
+
   for joint, spot in before { @speeds[joint] = (@pose.spots[joint] - spot) / seconds }
   @age += seconds
 }
