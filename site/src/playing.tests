@@ -1,6 +1,7 @@
 // Steps and questions that the page tests share.
-import test_tabs { BrowserTab, css }
+import test_tabs { BoundingBox, BrowserTab, css }
 import vectors { vec2 }
+import ./rules/geometry { board_width }
 import ./rules/house { letter }
 import ./scene/pose { Spot }
 
@@ -52,3 +53,15 @@ pub fn spot_on(tab: BrowserTab, joint: Size) -> Spot {
 
 // The letters of the gumdrops that are marked loose.
 pub fn loose_on(tab: BrowserTab) -> Text { tab.texts(css(".gumdrop:has(.loose)")).join("") }
+
+// Where the browser has drawn these, in the board's own units.
+pub fn boxes_of(tab: BrowserTab, selector: Str) -> List<BoundingBox> {
+  board = tab.bounding_box(css("#board"))
+  scale = F64(board_width) / board.width
+  tab.bounding_boxes(css(selector)).map(box => BoundingBox {
+    x: (box.x - board.x) * scale,
+    y: (box.y - board.y) * scale,
+    width: box.width * scale,
+    height: box.height * scale,
+  })
+}

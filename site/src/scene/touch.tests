@@ -1,6 +1,6 @@
 // The board works out for itself what's under the pointer. This holds that to what's drawn there.
 import test_tabs { BoundingBox, BrowserTab, css, open_tab }
-import ../playing { pipe, point, text_of }
+import ../playing { boxes_of, pipe, point, text_of }
 import ../rules/house { letter, name_of }
 import ../rules/houses { houses }
 import ../rules/samples { random_bracings }
@@ -46,16 +46,4 @@ fn expect_tag_works(tab: BrowserTab, brace: Str) {
     point(tab, spot.x, spot.y)
     expect tab.count(css(".pointed-at[data-bar={brace}]")) == 1
   }
-}
-
-// Where the browser has drawn these, in the board's own units.
-fn boxes_of(tab: BrowserTab, selector: Str) -> List<BoundingBox> {
-  board = tab.bounding_box(css("#board"))
-  scale = F64(board_width) / board.width
-  tab.bounding_boxes(css(selector)).map(box => BoundingBox {
-    x: (box.x - board.x) * scale,
-    y: (box.y - board.y) * scale,
-    width: box.width * scale,
-    height: box.height * scale,
-  })
 }
