@@ -1,10 +1,12 @@
 // The rules keep a brace's middle line off the windows. This holds all that's drawn to that.
-import test_tabs { BoundingBox, BrowserTab, open_tab }
+import test_tabs { BoundingBox, BrowserTab, css, open_tab }
 import vectors { vec2 }
 import ../playing { boxes_of, figures, pipe }
 import ../rules/frame { Bar }
+import ../rules/house { name_of }
 import ../rules/houses { houses }
-import ../rules/samples { bar }
+import ../rules/referee { Referee }
+import ../rules/samples { bar, random_bracings }
 import ./pose { Spot }
 
 with test_tabs
@@ -54,4 +56,27 @@ test "LR in the keep is accepted, and isn't drawn over a window's corner" {
   pipe(tab, "JR LR OR QS ST")
   expect figures(tab) == "1 free motion | 3 cm of icing left"
   expect_clear(panes_on(tab), houses[10], bar("LR"))
+}
+
+test "no brace that's allowed reaches a window as it's drawn, and nor does a tag" {
+  set_time_limit(240s)
+  house = houses[each(0..houses.size)]
+  tab = still_tab(house)
+  panes = panes_on(tab)
+  for brace in (Referee { house }).legal_braces() { expect_clear(panes, house, brace) }
+
+  bracing = random_bracings(house, 60).max_by(sample => sample.wasted().size)
+    else panic("every house can be piped")
+  pipe(tab, bracing.braces.map(name_of).join(" "))
+
+  // A red glow is wider, and a held house may still be shaking, so the windows are drawn last.
+  expect tab.count(css("#board > :has(> .brace) ~ * .window")) == house.windows.size
+  if bracing.wasted().is_empty() { return }
+  for tag in boxes_of(tab, ".tag rect") {
+    radius = tag.height / 2.0
+    for step in 0..=20 {
+      spot = vec2(tag.x + radius + (tag.width - tag.height) * F64(step) / 20.0, tag.y + radius)
+      for pane in panes { expect pane.distance_to(spot) > radius }
+    }
+  }
 }
