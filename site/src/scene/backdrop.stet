@@ -33,6 +33,14 @@ pub view Sky() {
   }
 }
 
+const snow_top = "M0 551q100-7 200 0t200 0t200 0t200 0"
+
 pub view Snow() {
-  <path class="snow" d="M0 551q100-7 200 0t200 0t200 0t200 0v90h-800z"/>
+  <path class="snow" d="{snow_top}v90h-800z"/>
+}
+
+// Draws its children as if they stood behind the snow.
+pub view AboveSnow(children: view()) {
+  <clipPath id="above-snow"><path d="{snow_top}V0H0z"/></clipPath>
+  <g clip-path="url(#above-snow)">children()</g>
 }

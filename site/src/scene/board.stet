@@ -5,7 +5,7 @@ import ../rules/frame { Bar }
 import ../rules/geometry { board_height, board_width }
 import ../rules/house { letter, name_of }
 import ../rules/stars { stars_for }
-import ./backdrop { Sky, Snow }
+import ./backdrop { AboveSnow, Sky, Snow }
 import ./cheer { Sprinkles }
 import ./hand { Thing }
 import ./nozzle { Nozzle }
@@ -44,7 +44,6 @@ pub view Board() {
   >
     <Sky/>
     <Panels house={@house} pose={game.pose} tints={@tints}/>
-    <Windows house={@house} pose={game.pose} is_lit={game.stands} in_way={@window_in_way}/>
     <Snow/>
     for stick in @house.sticks key name_of(stick) {
       <Stick bar={stick} pose={game.pose} tint={@tints.of_bar(stick)}/>
@@ -53,6 +52,11 @@ pub view Board() {
       <polyline class="hint" points={game.pose.line(brace)}/>
     }
     <Braces/>
+
+    // No icing can be drawn over these, even while the house shakes.
+    <AboveSnow>
+      <Windows house={@house} pose={game.pose} is_lit={game.stands} in_way={@window_in_way}/>
+    </AboveSnow>
     <Gumdrops/>
     <Piping/>
     if game.stands { <Sprinkles count={30 * stars_for(game.bracing)}/> }
@@ -66,6 +70,7 @@ view Braces() {
     <Control thing={:brace(brace)} label="Nibble {kind} {name_of(brace)}">
       <Brace
         bar={brace}
+        house={@house}
         pose={game.pose}
         is_wasted={is_wasted}
         is_pointed_at={touch.hand.over == :brace(brace)}

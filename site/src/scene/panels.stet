@@ -3,6 +3,10 @@ import ../rules/house { Finish, House, Opening }
 import ./pose { Pose, Warp, spot_of }
 import ./tints { Tints }
 
+// The rules only keep the middle of a line of icing off a window. So each is drawn this much
+// smaller all round, which with its round corners leaves room for the rest of the line.
+pub const window_margin = 5
+
 pub view Panels(house: House, pose: Pose, tints: Tints) {
   for at, panel in house.panels key at {
     outline = pose.outline(panel.corners)
@@ -48,7 +52,8 @@ pub view Windows(house: House, pose: Pose, is_lit: Bool = false, in_way: Size? =
       class.in-way={in_way == at}
       transform="matrix({warp.matrix()})"
     >
-      <Glass window={window}/>
+      // One that's in the way is drawn whole, so that the brace is seen to touch it.
+      <Glass window={window} margin={if in_way == at { 0 } else { window_margin }}/>
     </g>
   }
 }
@@ -60,8 +65,8 @@ fn warp_of(window: Opening, house: House, pose: Pose) -> Warp {
   pose.warp(panel.corners, center)
 }
 
-view Glass(window: Opening) {
-  (x, y) = (window.half_width, window.half_height)
+view Glass(window: Opening, margin: Int) {
+  (x, y) = (window.half_width - margin, window.half_height - margin)
 
   match window.shape {
     :round => {
@@ -74,7 +79,7 @@ view Glass(window: Opening) {
     }
     // A door goes on down behind the snow, so that no gap opens under it when its wall leans.
     :door => {
-      <rect class="door" x={2 - x} y={2 - y} width={2 * x - 4} height={2 * y + 16} rx="4"/>
+      <rect class="door" x={2 - x} y={2 - y} width={2 * x - 4} height={2 * y + 21} rx="4"/>
       <circle class="wreath" cy={-y / 3} r="11"/>
       <circle class="knob" cx={x - 11} cy={y / 4} r="3.5"/>
     }

@@ -28,8 +28,6 @@ pub fn Pose.outline(self, corners: [Size]) -> Text {
 
 pub fn Pose.line(self, bar: Bar) -> Text { @outline([bar.from, bar.to]) }
 
-pub fn Pose.middle(self, bar: Bar) -> Spot { @spots[bar.from].mix(@spots[bar.to], 0.5) }
-
 pub fn coordinates(spot: Spot) -> Text { "{spot.x.to_fixed(1)},{spot.y.to_fixed(1)}" }
 
 // Whether these corners are round the spot when they're at home. A ray from a spot that's inside
@@ -90,14 +88,14 @@ pub fn Pose.bar_near(self, bars: [Bar], spot: Spot, reach: F64) -> Bar? {
   nearest(bars.map(bar => @distance_to(bar, spot)), reach).map(at => bars[at])
 }
 
-// Each bar's middle has a box round it, which reaches this far across and down.
-pub fn Pose.middle_near(self, bars: [Bar], spot: Spot, reach: Spot) -> Bar? {
-  shares_of_reach = bars.map(bar => {
-    offset = spot - @middle(bar)
+// Each center has a box round it, which reaches this far across and down.
+pub fn box_near(centers: [Spot], spot: Spot, reach: Spot) -> Size? {
+  shares_of_reach = centers.map(center => {
+    offset = spot - center
     max(offset.x.abs() / reach.x, offset.y.abs() / reach.y)
   })
 
-  nearest(shares_of_reach, 1.0).map(at => bars[at])
+  nearest(shares_of_reach, 1.0)
 }
 
 fn Pose.distance_to(self, bar: Bar, spot: Spot) -> F64 {

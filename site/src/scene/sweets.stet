@@ -1,7 +1,8 @@
 // The sticks, the icing and the gumdrops.
 import ../rules/frame { Bar }
-import ../rules/house { letter, name_of }
+import ../rules/house { House, letter, name_of }
 import ./pose { Pose, Spot, coordinates }
+import ./tags { tag_spot }
 import ./tints { Tint }
 
 pub view Stick(bar: Bar, pose: Pose, tint: Tint) {
@@ -14,7 +15,7 @@ pub view Stick(bar: Bar, pose: Pose, tint: Tint) {
   </g>
 }
 
-pub view Brace(bar: Bar, pose: Pose, is_wasted: Bool, is_pointed_at: Bool, is_in_way: Bool) {
+pub view Brace(bar: Bar, house: House, pose: Pose, is_wasted: Bool, is_pointed_at: Bool, is_in_way: Bool) {
   line = pose.line(bar)
 
   <g
@@ -28,7 +29,7 @@ pub view Brace(bar: Bar, pose: Pose, is_wasted: Bool, is_pointed_at: Bool, is_in
     <polyline class="ribbon" points={line}/>
     <polyline class="beads" points={line}/>
     if is_wasted {
-      <g class="tag" transform="translate({coordinates(pose.middle(bar))})">
+      <g class="tag" transform="translate({coordinates(tag_spot(bar, house, pose))})">
         <rect x="-31" y="-12" width="62" height="24" rx="12"/>
         <text y="5">"eat me"</text>
       </g>

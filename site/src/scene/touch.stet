@@ -5,17 +5,16 @@ import ../game
 import ../rules/frame { Bar }
 import ../rules/geometry { board_width }
 import ./hand { Hand, Thing }
-import ./pose { Spot }
+import ./pose { Spot, box_near }
 import ./sway
+import ./tags { tag_reach, tag_spot }
 
 // A gumdrop wins over the braces that meet at it, and is easy to hit where there are none.
 const gumdrop_core = 28.0
 const brace_reach = 20.0
 const gumdrop_reach = 48.0
 
-// An "eat me" tag wins over all of those, apart from a gumdrop that's drawn on top of it. It
-// reaches as far as it's drawn on a phone, where it's largest.
-const tag_reach: Spot = vec2(42.0, 18.0)
+// An "eat me" tag wins over all of those, apart from a gumdrop that's drawn on top of it.
 const gumdrop_radius = 17.0
 
 // The mark under a loose gumdrop is part of it, and reaches this far across and down on a phone.
@@ -129,7 +128,8 @@ fn brace_at(spot: Spot) -> Bar? {
 
 fn tag_at(spot: Spot) -> Bar? {
   if game.pose.gumdrop_near(spot, gumdrop_radius) is not none { return none }
-  game.pose.middle_near(game.wasted, spot, tag_reach)
+  centers = game.wasted.map(brace => tag_spot(brace, game.bracing.house, game.pose))
+  box_near(centers, spot, tag_reach).map(at => game.wasted[at])
 }
 
 fn is_on_mark(spot: Spot) -> Bool {
