@@ -1,0 +1,22 @@
+import test_tabs { BrowserTab, css, open_tab }
+
+with test_tabs
+
+// These are all on the screen, each below the one before.
+fn expect_first_screen(tab: BrowserTab) {
+  var bottom = 0.0
+  for part in ["header", ".stage", "h2", ".figures", ".goals", ".buttons"] {
+    box = tab.bounding_box(css(part))
+    expect box.y >= bottom
+    bottom = box.y + box.height
+  }
+
+  expect bottom <= 800.0 and tab.bounding_box(css(".tools")).y >= bottom
+}
+
+test "on a phone, the name, the figures and the goals come before Let go, with no scrolling" {
+  set_time_limit(120s)
+  tab = open_tab("/")
+  tab.resize(390, 800)
+  expect_first_screen(tab)
+}
