@@ -1,4 +1,7 @@
 import test_tabs { BrowserTab, css, open_tab }
+import ./playing { pipe }
+import ./rules/house { name_of }
+import ./rules/houses { houses }
 
 with test_tabs
 
@@ -19,4 +22,20 @@ test "on a phone, the name, the figures and the goals come before Let go, with n
   tab = open_tab("/")
   tab.resize(390, 800)
   expect_first_screen(tab)
+}
+
+test "every house fits a phone's first screen, whether it's held, sags or stands" {
+  set_time_limit(240s)
+  house = houses[each(0..houses.size)]
+  tab = open_tab("/")
+  tab.resize(390, 800)
+  tab.store(:local, "icing-holds-it-up", "\{\"open_house\":\"{house.name}\"}")
+  tab.reload()
+  expect tab.texts(css("h2")) == [house.name]
+  expect_first_screen(tab)
+  for braces in ["", house.recipe.map(name_of).join(" ")] {
+    pipe(tab, braces)
+    tab.press("g")
+    expect_first_screen(tab)
+  }
 }
