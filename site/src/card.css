@@ -47,11 +47,15 @@ li { display: flex; align-items: center; gap: 0.5rem; margin: 0 }
 .main:not(.primary) { background: #f0d9b0; color: inherit }
 .main { min-height: 3.1rem; font: 700 1.15rem var(--font-heading) }
 
-/* On a phone, what's needed during play comes first, right under the board. */
+/* On a phone, the card is tighter, so that all of it down to the main button fits under the board. */
 @media (max-width: 56rem) {
-  .recipe { gap: 0.6rem; padding: 1.25rem 0.75rem 1rem }
-  .figures, .buttons { order: -2 }
-  .tools { order: -1 }
+  .recipe { gap: 0.45rem; padding: 1.1rem 0.75rem 1rem }
+  h2 { margin: 0; font-size: 1.4rem }
+  p { font-size: 0.8rem; line-height: 1.3 }
+  .figure { gap: 0.3rem; padding: 0.4rem 0.5rem 0.5rem }
+  .figure b { display: inline; font-size: 1.6rem }
+  .goals li { padding: 0.15rem 0; font-size: 0.95rem }
+  .tools, .key { order: 1 }
 }
 
 @media (prefers-reduced-motion: no-preference) {
