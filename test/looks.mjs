@@ -8,6 +8,14 @@ const pictures = takePictures({
   bare: `wait(1s)`,
   bareFocused: `tab.press_in("Gumdrop E", "escape")`,
   roofBraced: `pipe(tab, "CF")`,
+  firm: `pipe(tab, "AD")`,
+  mill: `tab.click("Sugar Mill")`,
+  fir: `tab.click("The Tall Fir")`,
+  keep: `tab.click("Marzipan Keep")`,
+  keepA: `tab.press_in("Gumdrop A", "escape")`,
+  keepJ: `tab.press_in("Gumdrop J", "escape")`,
+  keepM: `tab.press_in("Gumdrop M", "escape")`,
+  keepT: `tab.press_in("Gumdrop T", "escape")`,
 })
 
 test("a full bag's gauge stands out from the card", () => {
@@ -24,5 +32,51 @@ test("the focus on a gumdrop has no corners", () => {
   for (let reach = 23; reach < 40; reach++) {
     const spot = [309 - reach, 165 - reach]
     assert.deepEqual(pictures.bareFocused.onBoard(...spot), pictures.bare.onBoard(...spot))
+  }
+})
+
+test("at any level, the part of the gauge that stands out is the part that's left", () => {
+  for (const [name, left] of [["bare", 80], ["roofBraced", 49], ["firm", 8]]) {
+    const { onGauge } = pictures[name]
+    for (let share = 0.05; share < 1; share += 0.1) {
+      const standsOut = contrast(onGauge(share), onGauge(1.04)) >= 3
+      assert.equal(standsOut, share < left / 80, `${name}, at ${share}`)
+    }
+  }
+})
+
+test("a rigid wall, roof or fir is nearer to its sticks' tint than to a floppy one", () => {
+  const wall = pictures.bare.onBoard(400, 400), roof = pictures.bare.onBoard(480, 270)
+  const fir = pictures.fir.onBoard(330, 270)
+  for (const [name, floppy, panel, stick] of [
+    ["firm", wall, [330, 390], [231, 450]],
+    ["firm", roof, [480, 270], [231, 450]],
+    ["roofBraced", roof, [480, 270], [400, 172]],
+    ["mill", wall, [395, 320], [400, 421]],
+    ["mill", roof, [405, 110], [408, 55]],
+    ["mill", roof, [550, 285], [609, 298]],
+    ["mill", roof, [240, 285], [198, 297]],
+    ["fir", fir, [399, 150], [400, 194]],
+  ]) {
+    const color = pictures[name].onBoard(...panel), tint = pictures[name].onBoard(...stick)
+    const change = distance(color, floppy)
+    assert(change > 100 && change > distance(color, tint), `${name}, at ${panel}: ${change}`)
+  }
+})
+
+test("the focus hugs a gumdrop and is plain all round it, over snow, sky or sticks", () => {
+  for (const [name, x, y] of [["keepA", 82, 559], ["keepJ", 249, 275], ["keepM", 62, 138], ["keepT", 640, 50]]) {
+    const plainByQuarter = [0, 0, 0, 0]
+    for (let across = -45; across <= 45; across++) {
+      for (let down = -45; down <= 45; down++) {
+        const [before, after] = [pictures.keep, pictures[name]].map(it => it.onBoard(x + across, y + down))
+        if (distance(before, after) > 10) assert(Math.hypot(across, down) < 34, `${name} strays`)
+        if (contrast(before, after) >= 3) plainByQuarter[2 * (down > 0) + (across > 0)]++
+      }
+    }
+
+    // A square of 3 pixels' width would have up to 660.
+    const plain = plainByQuarter.reduce((sum, count) => sum + count)
+    assert(plain > 450 && Math.min(...plainByQuarter) > 75, `${name} has ${plainByQuarter}`)
   }
 })
