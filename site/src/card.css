@@ -23,8 +23,8 @@ p { margin: 0; color: #6f4a30; font-size: 0.875rem; line-height: 1.4 }
 .pips span { flex: 1; border-radius: 6px; background: #2fae7c; transition: background 0.3s }
 .pips .free { background: var(--cherry) }
 
-.bag { height: 12px; padding: 2px; border-radius: 6px; background: var(--gingerbread) }
-.bag span { display: block; height: 100%; border-radius: 4px; background: white; transition: width 0.3s }
+.bag { height: 12px; overflow: hidden; border: 1px solid #b89a72; border-radius: 6px; background: var(--cream) }
+.bag span { display: block; height: 100%; background: #3572c6; transition: width 0.3s }
 
 ul { margin: 0; padding: 0; list-style: none }
 li { display: flex; align-items: center; gap: 0.5rem; margin: 0 }

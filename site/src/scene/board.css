@@ -5,4 +5,7 @@ svg { display: block; width: 100%; touch-action: none; user-select: none; -webki
 [role="button"] { outline: none; -webkit-tap-highlight-color: transparent }
 [role="button"]:focus-visible { outline: 3px solid var(--gold) }
 
+/* A gumdrop draws its own focus, in its own shape. */
+[role="button"]:focus-visible:has(> :global(.gumdrop)) { outline: none }
+
 .hint { stroke: var(--gold); stroke-width: 38; stroke-linecap: round; opacity: 0.7 }

@@ -1,7 +1,7 @@
 .wall { fill: var(--gingerbread) }
 .roof { fill: var(--shingle) }
 .fir { fill: var(--fir) }
-.glaze { fill: var(--tint, transparent); opacity: 0.3; mix-blend-mode: soft-light; transition: fill 0.4s }
+.glaze { fill: var(--tint, transparent); opacity: 0.78; transition: fill 0.4s }
 .scallop { fill: none; stroke: rgb(0 0 0 / 0.17); stroke-width: 2 }
 .prick { fill: rgb(0 0 0 / 0.14) }
 .iced .scallop { stroke: var(--cream); stroke-width: 2.5 }

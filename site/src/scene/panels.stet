@@ -20,8 +20,8 @@ pub view Panels(house: House, pose: Pose, tints: Tints) {
       warp={pose.warp(panel.corners, middle)}
     />
     <polygon class="panel {panel.finish.name}" points={outline}/>
-    <polygon fill="url(#texture-{at})" points={outline}/>
     <polygon class="glaze" data-tint={tint.name} points={outline}/>
+    <polygon fill="url(#texture-{at})" points={outline}/>
   }
 }
 

@@ -7,7 +7,7 @@ polyline { fill: none; stroke-linecap: round }
 [data-tint="decorated"] .holes { stroke: var(--cherry); stroke-width: 12; stroke-dasharray: 14 10; stroke-linecap: butt }
 
 .brace { stroke: white }
-.shade { stroke: rgb(21 18 46 / 0.35); stroke-width: 13 }
+.shade { stroke: rgb(21 18 46 / 0.6); stroke-width: 13 }
 .ribbon { stroke-width: 6 }
 .beads { stroke-width: 11; stroke-dasharray: 0 9.5 }
 .pointed-at { opacity: 0.65 }
@@ -30,6 +30,10 @@ polyline { fill: none; stroke-linecap: round }
 .jelly { fill: var(--flavor); stroke: var(--cocoa); stroke-width: 2.5 }
 .sugar { fill: none; stroke: white; stroke-width: 2.2; stroke-dasharray: 0 5; stroke-linecap: round }
 .drift { fill: white }
+.focus { display: none; fill: none; stroke: var(--gold); stroke-width: 4.5 }
+.focus .edge { stroke: var(--night); stroke-width: 9 }
+:global(:focus-visible) > .gumdrop .focus { display: inline }
+:global(:focus-visible) > .gumdrop .ring { transform: scale(1.35) }
 .loose rect { fill: var(--night); stroke: white; stroke-width: 1.5 }
 .loose path { fill: white }
 text { fill: var(--cocoa); font-size: 14px; font-weight: 700; text-anchor: middle }

@@ -15,7 +15,14 @@ pub view Stick(bar: Bar, pose: Pose, tint: Tint) {
   </g>
 }
 
-pub view Brace(bar: Bar, house: House, pose: Pose, is_wasted: Bool, is_pointed_at: Bool, is_in_way: Bool) {
+pub view Brace(
+  bar: Bar,
+  house: House,
+  pose: Pose,
+  is_wasted: Bool,
+  is_pointed_at: Bool,
+  is_in_way: Bool,
+) {
   line = pose.line(bar)
 
   <g
@@ -39,6 +46,9 @@ pub view Brace(bar: Bar, house: House, pose: Pose, is_wasted: Bool, is_pointed_a
 
 pub type Ring = bare | chosen | reachable | blocking
 
+// The gumdrop's own shape, a little larger.
+const focus_outline = "M-23 11c0-46 46-46 46 0q0 11-23 11t-23-11z"
+
 pub view Gumdrop(joint: Size, spot: Spot, is_stuck: Bool, is_loose: Bool, ring: Ring) {
   <g class="gumdrop flavor-{joint % 5}" transform="translate({coordinates(spot)})">
     <circle class="ring {ring.name}" r="26"/>
@@ -47,6 +57,10 @@ pub view Gumdrop(joint: Size, spot: Spot, is_stuck: Bool, is_loose: Bool, ring: 
     if is_stuck {
       <path class="drift" d="M-30 22q4-13 15-10q7-3 15 1q8-4 15-1q11-3 15 10z"/>
     }
+    <g class="focus">
+      <path class="edge" d={focus_outline}/>
+      <path d={focus_outline}/>
+    </g>
     if is_loose { <LooseMark/> }
     <text y="6" aria-hidden="true">{letter(joint)}</text>
   </g>
