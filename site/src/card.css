@@ -55,7 +55,8 @@ li { display: flex; align-items: center; gap: 0.5rem; margin: 0 }
   .figure { gap: 0.3rem; padding: 0.4rem 0.5rem 0.5rem }
   .figure b { display: inline; font-size: 1.6rem }
   .goals li { padding: 0.15rem 0; font-size: 0.95rem }
-  .tools, .key { order: 1 }
+  .tools { order: 1 }
+  .key { order: 2 }
 }
 
 @media (prefers-reduced-motion: no-preference) {
