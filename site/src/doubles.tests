@@ -96,7 +96,9 @@ test "a double click or tap anywhere along a brace or its tag does just what one
   set_time_limit(240s)
   twins = Twins(each(false, true), "Nutcracker Hall", "FS FR FO OR")
   for moment in ["held", "let go", "half piped"] {
-    for share in [0.13, 0.5, 0.87] {
+    // On a phone, R's mark hides more of the brace.
+    last = if twins.is_phone and moment == "let go" { 0.83 } else { 0.87 }
+    for share in [0.13, 0.5, last] {
       twins.both(tab => {
         if moment == "let go" { tab.press("g") }
         if moment == "half piped" { pipe(tab, "A") }

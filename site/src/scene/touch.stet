@@ -17,8 +17,9 @@ const gumdrop_reach = 48.0
 // An "eat me" tag wins over all of those, apart from a gumdrop that's drawn on top of it.
 const gumdrop_radius = 17.0
 
-// The mark under a loose gumdrop is part of it, and reaches this far across and down on a phone.
-const mark_reach: Spot = vec2(26.0, 42.0)
+// The mark under a loose gumdrop is part of it, just as far across and down as sweets.css draws it.
+const mark_reach: Spot = vec2(20.0, 32.0)
+const phone_scale = 1.3
 
 // An arrow key tugs as hard as a drag of this length.
 const key_tug_length = 150.0
@@ -133,8 +134,10 @@ fn tag_at(spot: Spot) -> Bar? {
 }
 
 fn is_on_mark(spot: Spot) -> Bool {
+  if game.marked_loose.is_empty() { return false }
+  reach = mark_reach * if Window.matches_media("(max-width: 36rem)") { phone_scale } else { 1.0 }
   game.marked_loose.any(joint => {
     offset = spot - game.pose.spots[joint]
-    offset.x.abs() <= mark_reach.x and 0.0 <= offset.y <= mark_reach.y
+    offset.x.abs() <= reach.x and 0.0 <= offset.y <= reach.y
   })
 }
