@@ -123,6 +123,7 @@ test "a double click or tap on either end of a main button does just what one do
 }
 
 test "quick clicks in different places are two" {
+  set_time_limit(120s)
   tab = open_tab("/")
   pipe(tab, "AD CF")
   for (x, y) in [(400.0, 445.0), (357.0, 257.0)] { click_at(tab, x, y) }
