@@ -9,6 +9,8 @@ const pictures = takePictures({
   bareFocused: `tab.press_in("Gumdrop E", "escape")`,
   roofBraced: `pipe(tab, "CF")`,
   firm: `pipe(tab, "AD")`,
+  firmUnfocused: `tab.focus("Hint")`,
+  firmAD: `tab.press_in("Nibble brace AD", "escape")`,
   mill: `tab.click("Sugar Mill")`,
   fir: `tab.click("The Tall Fir")`,
   keep: `tab.click("Marzipan Keep")`,
@@ -78,5 +80,23 @@ test("the focus hugs a gumdrop and is plain all round it, over snow, sky or stic
     // A square of 3 pixels' width would have up to 660.
     const plain = plainByQuarter.reduce((sum, count) => sum + count)
     assert(plain > 450 && Math.min(...plainByQuarter) > 75, `${name} has ${plainByQuarter}`)
+  }
+})
+
+test("the focus on a brace is plain all along both its sides, and nowhere else", () => {
+  const [x, y, run, rise] = [229, 556, 574 - 229, 328 - 556], length = Math.hypot(run, rise)
+  const colorsAt = (along, across) => [pictures.firmUnfocused, pictures.firmAD].map(it =>
+    it.onBoard(x + (along * run - across * rise) / length, y + (along * rise + across * run) / length))
+
+  for (let along = -30; along < length + 30; along += 2) {
+    const plainSides = new Set()
+    for (let across = -60; across <= 60; across++) {
+      const [before, after] = colorsAt(along, across)
+      if (distance(before, after) > 10) assert(Math.abs(across) < 24, `it strays at ${[along, across]}`)
+      if (contrast(before, after) >= 3) plainSides.add(Math.sign(across))
+    }
+
+    // A window is drawn over it near A.
+    if (along > 130 && along < length - 130) assert(plainSides.has(-1) && plainSides.has(1), `at ${along}`)
   }
 })

@@ -32,7 +32,7 @@ polyline { fill: none; stroke-linecap: round }
 .drift { fill: white }
 .focus { display: none; fill: none; stroke: var(--gold); stroke-width: 4.5 }
 .focus .edge { stroke: var(--night); stroke-width: 9 }
-:global(:focus-visible) > .gumdrop .focus { display: inline }
+:global(:focus-visible) > :is(.gumdrop, .brace) .focus { display: inline }
 :global(:focus-visible) > .gumdrop .ring { transform: scale(1.35) }
 .loose rect { fill: var(--night); stroke: white; stroke-width: 1.5 }
 .loose path { fill: white }

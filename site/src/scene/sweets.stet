@@ -35,12 +35,31 @@ pub view Brace(
     <polyline class="shade" points={line}/>
     <polyline class="ribbon" points={line}/>
     <polyline class="beads" points={line}/>
+    <Focus outline={loop_round(pose.spots[bar.from], pose.spots[bar.to])}/>
     if is_wasted {
       <g class="tag" transform="translate({coordinates(tag_spot(bar, house, pose))})">
         <rect x="-31" y="-12" width="62" height="24" rx="12"/>
         <text y="5">"eat me"</text>
       </g>
     }
+  </g>
+}
+
+// This clears the red glow of a wasted brace.
+const focus_reach = 16.0
+
+// A line down each side of a brace, with round ends.
+fn loop_round(start: Spot, end: Spot) -> Text {
+  aside = (end - start).normalize_or_zero().perpendicular() * focus_reach
+  turn = "A{focus_reach} {focus_reach} 0 0 0 "
+  "M{coordinates(start + aside)}L{coordinates(end + aside)}{turn}{coordinates(end - aside)}"
+    + "L{coordinates(start - aside)}{turn}{coordinates(start + aside)}"
+}
+
+view Focus(outline: Str) {
+  <g class="focus">
+    <path class="edge" d={outline}/>
+    <path d={outline}/>
   </g>
 }
 
@@ -57,10 +76,7 @@ pub view Gumdrop(joint: Size, spot: Spot, is_stuck: Bool, is_loose: Bool, ring: 
     if is_stuck {
       <path class="drift" d="M-30 22q4-13 15-10q7-3 15 1q8-4 15-1q11-3 15 10z"/>
     }
-    <g class="focus">
-      <path class="edge" d={focus_outline}/>
-      <path d={focus_outline}/>
-    </g>
+    <Focus outline={focus_outline}/>
     if is_loose { <LooseMark/> }
     <text y="6" aria-hidden="true">{letter(joint)}</text>
   </g>
