@@ -1,0 +1,54 @@
+// Finds the way to hold a house up with the least icing.
+//
+// If icing could cross, it would do to keep taking the cheapest brace that stops a motion, since
+// such braces form a matroid. Where two braces of that answer cross, the real one does without one
+// or the other, so both ways are tried.
+import ../bracing { Bracing }
+import ../frame { Bar }
+import ../house { House }
+
+// It's none if the bag doesn't hold enough for any.
+pub fn cheapest_recipe(house: House) -> List<Bar>? {
+  bare = Bracing(house)
+  var choices = List<Bar>()
+  for to in 0..house.joints.size {
+    for from in 0..to {
+      if bare.refusal(Bar(from, to)) is none { choices.push(Bar(from, to)) }
+    }
+  }
+
+  cheapest_of(choices.sorted_by(brace => house.cost(brace)), bare, house.bag)
+}
+
+fn cheapest_of(choices: [Bar], bare: Bracing, budget: Int) -> List<Bar>? {
+  braces = try cheapest_if_icing_could_cross(choices, bare)
+  if cost_of(braces, bare.house) > budget { return none }
+  (one, other) = first_crossing(braces, bare.house) else return braces
+  first = cheapest_of(choices.filter(brace => brace != one), bare, budget)
+  to_beat = if first is some(found) { cost_of(found, bare.house) - 1 } else { budget }
+  second = cheapest_of(choices.filter(brace => brace != other), bare, to_beat)
+  if second is none { first } else { second }
+}
+
+fn cheapest_if_icing_could_cross(choices: [Bar], bare: Bracing) -> List<Bar>? {
+  var freedom = bare.freedom, braces = List<Bar>()
+  for brace in choices {
+    if freedom.holds(brace) { continue }
+    freedom = freedom.with_bar(brace)
+    braces.push(brace)
+  }
+
+  if freedom.count() == 0 { braces } else { none }
+}
+
+fn first_crossing(braces: [Bar], house: House) -> (Bar, Bar)? {
+  for at, one in braces {
+    for other in braces[at + 1..] {
+      if house.are_crossed(one, other) { return (one, other) }
+    }
+  }
+
+  none
+}
+
+fn cost_of(braces: [Bar], house: House) -> Int { braces.sum(brace => house.cost(brace)) }
