@@ -108,16 +108,16 @@ pub fn do_touch(house: House, one: Bar, other: Bar) -> Bool {
   line_of(house, one).meets(line_of(house, other))
 }
 
-data Line { x: F64, y: F64, run: F64, rise: F64 }
+pub data Line { x: F64, y: F64, run: F64, rise: F64 }
 
-fn line_of(house: House, bar: Bar) -> Line {
+pub fn line_of(house: House, bar: Bar) -> Line {
   (start, end) = (house.joints[bar.from].at, house.joints[bar.to].at)
   Line { x: F64(start.x), y: F64(start.y), run: F64(end.x - start.x), rise: F64(end.y - start.y) }
 }
 
 fn Line.length(self) -> F64 { (@run * @run + @rise * @rise).sqrt() }
 
-fn Line.distance_to(self, point: Point) -> F64 {
+pub fn Line.distance_to(self, point: Point) -> F64 {
   (x, y) = (F64(point.x) - @x, F64(point.y) - @y)
   share = ((x * @run + y * @rise) / (@run * @run + @rise * @rise)).clamp(0.0, 1.0)
   Line { ..self, run: x - share * @run, rise: y - share * @rise }.length()
@@ -132,7 +132,7 @@ fn Line.meets(self, other: Line) -> Bool {
 }
 
 // No gumdrop is in a window, so a brace that covers a square one meets one of its sides.
-fn Line.covers(self, window: Opening) -> Bool {
+pub fn Line.covers(self, window: Opening) -> Bool {
   if window.shape == :round { return @distance_to(window.center) <= F64(window.half_width) }
   (left, top) =
     (F64(window.center.x - window.half_width), F64(window.center.y - window.half_height))

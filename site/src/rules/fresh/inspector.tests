@@ -1,0 +1,73 @@
+// Says what's wrong with a building, going by the ticket and not by the code that sketched it.
+import vectors { vec2 }
+import ../../scene/pose { Pose, spot_of }
+import ../house { House, Opening, Shape }
+import ../referee { Referee, do_touch, line_of }
+import ./names { Kind }
+
+pub type Fault =
+  | wrong_size
+  | gumdrops_too_close
+  | too_near_the_edge
+  | sticks_cross
+  | stick_grazes_a_gumdrop
+  | panels_overlap
+  | part_missing
+  | window_astray
+
+pub fn fault_in(kind: Kind, house: House) -> Fault? {
+  pose = Pose.at_rest(house.joints)
+  if not is_of_size(kind, house) { return :wrong_size }
+  for at, home in pose.homes {
+    if pose.homes[..at].any(other => (other - home).length() < 90.0) { return :gumdrops_too_close }
+    if not (90.0 <= home.x <= 710.0 and 90.0 <= home.y) { return :too_near_the_edge }
+    if house.panels.any(panel => not panel.corners.has(at) and pose.surrounds(panel.corners, home)) {
+      return :panels_overlap
+    }
+  }
+
+  for stick in house.sticks {
+    if house.sticks.any(other => do_touch(house, stick, other)) { return :sticks_cross }
+    for at, joint in house.joints {
+      if not stick.ends_at(at) and line_of(house, stick).distance_to(joint.at) < 40.0 {
+        return :stick_grazes_a_gumdrop
+      }
+    }
+  }
+
+  if not has_every_part(house) { return :part_missing }
+  if not house.windows.all(window => is_well_placed(window, house, pose)) { return :window_astray }
+  none
+}
+
+fn is_of_size(kind: Kind, house: House) -> Bool {
+  (gumdrops, motions) = (house.joints.size, Referee { house: copy house }.free_motions())
+  match kind {
+    :cottage => 8 <= gumdrops <= 11 and 3 <= motions <= 4
+    :manor => 12 <= gumdrops <= 15 and 5 <= motions <= 6
+    :palace => 16 <= gumdrops <= 20 and 7 <= motions <= 8
+  }
+}
+
+fn has_every_part(house: House) -> Bool {
+  doors = house.windows.filter(window => window.shape == :door)
+  house.panels.any(panel => panel.finish == :wall)
+    and house.panels.any(panel => panel.finish == :roof)
+    and doors.size == 1
+    and doors[0].center.y + doors[0].half_height == 560
+    and house.windows.size >= 3
+}
+
+// It's in just one panel, and a stick, which is drawn 17 mm wide, leaves a gap beside it.
+fn is_well_placed(window: Opening, house: House, pose: Pose) -> Bool {
+  wider =
+    Opening { ..window, half_width: window.half_width + 12, half_height: window.half_height + 12 }
+  house.panels.count(panel => pose.surrounds(panel.corners, spot_of(window.center))) == 1
+    and not house.sticks.any(stick => line_of(house, stick).covers(wider))
+    and house.windows.count(other => do_overlap(window, other)) == 1
+}
+
+fn do_overlap(one: Opening, other: Opening) -> Bool {
+  (one.center.x - other.center.x).abs() <= one.half_width + other.half_width
+    and (one.center.y - other.center.y).abs() <= one.half_height + other.half_height
+}

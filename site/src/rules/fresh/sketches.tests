@@ -1,0 +1,38 @@
+import ../house { House, bars_named }
+import ../plans { round_window }
+import ./inspector { fault_in }
+
+fn first_sound_house(kind: Kind) -> House {
+  for seed in 0..100_000 {
+    plan = sketch(kind, seed) else continue
+    if fault_in(kind, plan.bake()) is none { return plan.bake() }
+  }
+
+  panic("no seed makes a sound building")
+}
+
+test "each size has a seed whose building passes inspection, as that size alone" {
+  kind = each(Kind.all)
+  house = first_sound_house(kind)
+  for other in Kind.all {
+    expect fault_in(other, house) == if other == kind { none } else { :wrong_size }
+  }
+}
+
+test "any seed can be sketched, and its door stands in the snow" (kind: Kind, seed: u32) {
+  plan = sketch(kind, seed) else return
+  door = plan.windows[0]
+  expect door.shape == :door and door.center.y + door.half_height == 560
+}
+
+test "the inspector notices a building that's been spoiled" {
+  sound = first_sound_house(:manor)
+  (one, other) = (sound.joints[0].at, sound.joints[sound.joints.size - 1].at)
+  var crowded = copy sound, wide = copy sound, doorless = copy sound, astray = copy sound
+  crowded.joints[1].at.x = one.x + 89
+  wide.joints[0].at.x = 89
+  _ = doorless.windows.remove(0)
+  astray.windows.push(each(round_window(40, 40, 20), round_window(other.x, other.y + 30, 20)))
+  expect [crowded, wide, doorless, astray].map(house => fault_in(:manor, house))
+    == [some(:gumdrops_too_close), :too_near_the_edge, :part_missing, :window_astray]
+}
