@@ -12,7 +12,8 @@ import ./referee { Referee, cancel, do_touch, icing_for, places_in, prime, row_o
 
 pub data Survey { least_icing: Int? = none, coincidences: List<Text> = [] }
 
-// A bar's row of the rigidity matrix, less whatever the bars so far account for.
+// A bar's row of the rigidity matrix, less whatever the bars so far account for. It has a column
+// for each motion that's still free, since the others would all be 0.
 data Choice { bar: Bar, cost: Int, row: List<Int>, twin_row: List<Int> }
 
 pub fn survey_of(house: House) -> Survey {
@@ -22,8 +23,8 @@ pub fn survey_of(house: House) -> Survey {
   var choices = (house.sticks + legal).map(bar => Choice {
     bar,
     cost: icing_for(house, bar),
-    row: row_of(house, places, bar),
-    twin_row: row_of(house, twin, bar),
+    row: loose_part(row_of(house, places, bar), house),
+    twin_row: loose_part(row_of(house, twin, bar), house),
   })
 
   var survey = Survey {}, motions = 2 * house.joints.count(joint => not joint.is_stuck)
@@ -47,7 +48,7 @@ fn Survey.explore(edit self, house: House, braces: [Bar], choices: [Choice], mot
     if not @stops_a_motion(choice, braces) { continue }
     left = house.bag - used - choice.cost
     rest = choices[at + 1..].filter_map(other => {
-      if other.cost > left or do_touch(house, choice.bar, other.bar) { return none }
+      if other.is_idle() or other.cost > left or do_touch(house, choice.bar, other.bar) { return none }
       some(other.after(choice))
     })
 
@@ -91,7 +92,24 @@ fn Choice.after(self, piped: Choice) -> Choice {
   Choice {
     bar: @bar,
     cost: @cost,
-    row: cancel(@row, piped.row),
-    twin_row: cancel(@twin_row, piped.twin_row),
+    row: eliminate(@row, piped.row),
+    twin_row: eliminate(@twin_row, piped.twin_row),
   }
+}
+
+fn Choice.is_idle(self) -> Bool { @row.all(n => n == 0) and @twin_row.all(n => n == 0) }
+
+fn loose_part(row: [Int], house: House) -> List<Int> {
+  var part = List<Int>()
+  for at, n in row {
+    if not house.joints[at / 2].is_stuck { part.push(n) }
+  }
+
+  part
+}
+
+fn eliminate(row: [Int], pivot: [Int]) -> List<Int> {
+  var rest = cancel(row, pivot)
+  expect rest.remove(pivot.find_where(n => n != 0) else panic("a pivot isn't all zeros")) == 0
+  rest
 }
