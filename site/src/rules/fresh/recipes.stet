@@ -1,8 +1,8 @@
 // Finds the way to hold a house up with the least icing.
 //
 // If icing could cross, it would do to keep taking the cheapest brace that stops a motion, since
-// such braces form a matroid. Where two braces of that answer cross, the real one does without one
-// or the other, so both ways are tried.
+// such braces form a matroid. If a brace of that answer is crossed, the real one does without it,
+// or without all that cross it, so both ways are tried.
 import ../bracing { Bracing }
 import ../frame { Bar }
 import ../house { House }
@@ -23,10 +23,12 @@ pub fn cheapest_recipe(house: House) -> List<Bar>? {
 fn cheapest_of(choices: [Bar], bare: Bracing, budget: Int) -> List<Bar>? {
   braces = try cheapest_if_icing_could_cross(choices, bare)
   if cost_of(braces, bare.house) > budget { return none }
-  (one, other) = first_crossing(braces, bare.house) else return braces
-  first = cheapest_of(choices.filter(brace => brace != one), bare, budget)
+  crossed = braces.first_where(one => braces.any(other => bare.house.are_crossed(one, other)))
+    else return braces
+  first = cheapest_of(choices.filter(brace => brace != crossed), bare, budget)
   to_beat = if first is some(found) { cost_of(found, bare.house) - 1 } else { budget }
-  second = cheapest_of(choices.filter(brace => brace != other), bare, to_beat)
+  second =
+    cheapest_of(choices.filter(brace => not bare.house.are_crossed(crossed, brace)), bare, to_beat)
   if second is none { first } else { second }
 }
 
@@ -39,16 +41,6 @@ fn cheapest_if_icing_could_cross(choices: [Bar], bare: Bracing) -> List<Bar>? {
   }
 
   if freedom.count() == 0 { braces } else { none }
-}
-
-fn first_crossing(braces: [Bar], house: House) -> (Bar, Bar)? {
-  for at, one in braces {
-    for other in braces[at + 1..] {
-      if house.are_crossed(one, other) { return (one, other) }
-    }
-  }
-
-  none
 }
 
 fn cost_of(braces: [Bar], house: House) -> Int { braces.sum(brace => house.cost(brace)) }
