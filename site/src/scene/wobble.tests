@@ -1,5 +1,5 @@
 import ../rules/bracing { Bracing }
-import ../rules/house { bars_named }
+import ../rules/house { House, bars_named }
 import ../rules/houses { houses }
 import ../rules/referee { Referee, every_pair }
 import ../rules/samples { random_bracings }
@@ -103,15 +103,18 @@ test "a house that passes doesn't stir, even when it's tugged" {
 test "held by nothing but its bars and the snow, a house stands with its recipe, and not with less" {
   house = houses[each(0..houses.size)]
   missing = each(0, 1)
-  var wobble = Wobble {
-    ..Wobble(Freedom(house.joints)),
-    give: house.joints.map(joint => if joint.is_stuck { 0.0 } else { 1.0 }),
-    bars: with_lengths(house.sticks + house.recipe[missing..], Pose.at_rest(house.joints)),
-    spans: [],
-  }
-
+  var wobble = unpinned(house, house.recipe[missing..])
   furthest = wobble.watch(:let_go)
   expect if missing == 0 { furthest < 2.0 } else { furthest > 20.0 }
+}
+
+pub fn unpinned(house: House, braces: [Bar]) -> Wobble {
+  Wobble {
+    ..Wobble(Freedom(house.joints)),
+    give: house.joints.map(joint => if joint.is_stuck { 0.0 } else { 1.0 }),
+    bars: with_lengths(house.sticks + braces, Pose.at_rest(house.joints)),
+    spans: [],
+  }
 }
 
 test "a bare house that's been hauled about goes home once it's held" {

@@ -4,7 +4,7 @@ import random
 
 pub type Dice { numbers: random.Rng }
 
-pub fn Dice.new(seed: Int, stream: Int) -> Dice { Dice { numbers: random.stream(seed, stream) } }
+pub fn Dice.new(seed: Int) -> Dice { Dice { numbers: random.new(seed) } }
 
 pub fn Dice.between(edit self, low: Int, high: Int) -> Int { low + @numbers.below(high - low + 1) }
 

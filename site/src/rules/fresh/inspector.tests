@@ -17,7 +17,7 @@ pub type Fault =
 
 pub fn fault_in(kind: Kind, house: House) -> Fault? {
   pose = Pose.at_rest(house.joints)
-  if not is_of_size(kind, house) { return :wrong_size }
+  if not has_its_gumdrops(kind, house) { return :wrong_size }
   for at, home in pose.homes {
     if pose.homes[..at].any(other => (other - home).length() < 90.0) { return :gumdrops_too_close }
     if not (90.0 <= home.x <= 710.0 and 90.0 <= home.y) { return :too_near_the_edge }
@@ -26,6 +26,7 @@ pub fn fault_in(kind: Kind, house: House) -> Fault? {
     }
   }
 
+  if not has_its_motions(kind, house) { return :wrong_size }
   for stick in house.sticks {
     if house.sticks.any(other => do_touch(house, stick, other)) { return :sticks_cross }
     for at, joint in house.joints {
@@ -40,12 +41,20 @@ pub fn fault_in(kind: Kind, house: House) -> Fault? {
   none
 }
 
-fn is_of_size(kind: Kind, house: House) -> Bool {
-  (gumdrops, motions) = (house.joints.size, Referee { house: copy house }.free_motions())
+fn has_its_gumdrops(kind: Kind, house: House) -> Bool {
   match kind {
-    :cottage => 8 <= gumdrops <= 11 and 3 <= motions <= 4
-    :manor => 12 <= gumdrops <= 15 and 5 <= motions <= 6
-    :palace => 16 <= gumdrops <= 20 and 7 <= motions <= 8
+    :cottage => house.joints.size is 8..=11
+    :manor => house.joints.size is 12..=15
+    :palace => house.joints.size is 16..=20
+  }
+}
+
+fn has_its_motions(kind: Kind, house: House) -> Bool {
+  motions = Referee { house: copy house }.free_motions()
+  match kind {
+    :cottage => motions is 3 | 4
+    :manor => motions is 5 | 6
+    :palace => motions is 7 | 8
   }
 }
 

@@ -4,25 +4,28 @@ import ./dice { Dice }
 import ./names { Kind }
 
 // Each gumdrop of a ridge is so many hundredths of the way across its roof, and of the way up. A
-// roof that leans goes on from there to a gumdrop of its taller neighbor.
-pub table Style | leans: Bool | ridge: List<(Int, Int)> {
-  lean_to       | true        | []
-  mansard       | true        | [(28, 85)]
-  gable         | false       | [(50, 100)]
-  hip           | false       | [(23, 100), (77, 100)]
-  gambrel       | false       | [(13, 64), (50, 100), (87, 64)]
-  dome          | false       | [(6, 55), (33, 100), (67, 100), (94, 55)]
+// roof that leans goes on from there to a gumdrop of its taller neighbor. It would like to be
+// `width` millimeters wide, so that its gumdrops aren't crowded.
+pub table Style | leans: Bool | width: Int | ridge: List<(Int, Int)> {
+  lean_to       | true        | 150        | []
+  mansard       | true        | 180        | [(28, 85)]
+  gable         | false       | 160        | [(50, 100)]
+  hip           | false       | 220        | [(25, 100), (75, 100)]
+  gambrel       | false       | 260        | [(15, 60), (50, 100), (85, 60)]
+  dome          | false       | 330        | [(7, 55), (33, 100), (67, 100), (93, 55)]
 }
 
 // It rests on the posts from `left` to `right`. An open one is part of the room under it.
 pub data Roof { left: Int, right: Int, level: Int, style: Style, is_open: Bool }
 
-pub data Room { bay: Int, floor: Int, ceiling: Int }
+// An arched ceiling has a gumdrop in its middle.
+pub data Room { bay: Int, floor: Int, ceiling: Int, is_arched: Bool = false }
 
 // The porch is the bay that has the door.
 pub data Layout { bays: Int, porch: Int, rooms: List<Room> = [], roofs: List<Roof> = [] }
 
-pub fn Layout.new(kind: Kind, edit dice: Dice) -> Layout {
+pub fn Layout.new(kind: Kind, seed: Int) -> Layout {
+  var dice = Dice(seed)
   bays = match kind {
     :cottage => dice.one_of([1, 2, 2, 2, 3])
     :manor => dice.between(2, 3)
@@ -48,7 +51,7 @@ fn Layout.add_rooms(edit self, bay: Int, levels: Int, edit dice: Dice) {
   var floor = 0
   while floor < levels {
     ceiling = if floor + 2 <= levels and dice.one_in(5) { floor + 2 } else { floor + 1 }
-    @rooms.push(Room { bay, floor, ceiling })
+    @rooms.push(Room { bay, floor, ceiling, is_arched: ceiling < levels and dice.one_in(5) })
     floor = ceiling
   }
 }
@@ -68,6 +71,7 @@ pub fn Layout.has_gumdrop(self, post: Int, level: Int) -> Bool {
 // Whether this is the top right corner of a room that has only four.
 pub fn Layout.closes_a_room(self, post: Int, level: Int) -> Bool {
   @rooms.has(Room { bay: post - 1, floor: level - 1, ceiling: level })
+    and not @rooms.any(room => room.bay == post - 1 and room.ceiling == level - 1 and room.is_arched)
     and @open_roof_over(post - 1, level) is none
 }
 

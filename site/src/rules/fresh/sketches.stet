@@ -9,25 +9,37 @@ import ./layouts { Layout, Roof, Room }
 import ./names { Kind }
 import ./windows { glazed }
 
+// These many seeds in a row have the same rooms and roofs, and differ in the details.
+pub const seeds_per_layout = 1000
+
 // Lengths are in millimeters.
 const ground = 560
 const highest_ridge = 100
 const widest = 596
+const arch_rise = 40
 const lean = 9
 
 // A gumdrop's post and level.
 type Corner = (Int, Int)
 
-type Sketch { layout: Layout, gumdrops: List<(Int, Int)> = [], corners: Map<Corner, Size> = Map() }
+type Sketch {
+  layout: Layout,
+  gumdrops: List<(Int, Int)> = [],
+  corners: Map<Corner, Size> = Map(),
+  // The gumdrop in the middle of each arch, by the corner at its left.
+  keystones: Map<Corner, Size> = Map(),
+}
 
 // The plan has no name, bag or recipe yet. It's none if the seed's building can't be put up.
 pub fn sketch(kind: Kind, seed: Int) -> Plan? {
-  var dice = Dice(seed, Int(kind))
-  layout = Layout(kind, edit dice)
+  layout = Layout(kind, seed / seeds_per_layout)
+  var dice = Dice(seed)
   var drawing = Sketch { layout }, panels = List<Panel>()
   drawing.raise_posts(edit dice)
   for room in layout.rooms {
-    if layout.open_roof_over(room.bay, room.ceiling) is none { panels.push(drawing.wall(room, [])) }
+    if layout.open_roof_over(room.bay, room.ceiling) is not none { continue }
+    if room.is_arched { drawing.raise_arch(room, edit dice) }
+    panels.push(drawing.wall(room, drawing.keystone(room.bay, room.ceiling)))
   }
 
   for roof in layout.roofs { panels.push(try drawing.raise_roof(roof, edit dice)) }
@@ -43,7 +55,7 @@ pub fn sketch(kind: Kind, seed: Int) -> Plan? {
 // As in the village, each gumdrop is a little out of true, so that bars seldom line up, and each
 // plain room is a parallelogram, so that it shares its wobble with its neighbors.
 fn Sketch.raise_posts(edit self, edit dice: Dice) {
-  posts = post_places(@layout.bays, edit dice)
+  posts = post_places(@layout, edit dice)
   top_level = @layout.top_level()
   (low, high) = [(160, 210), (130, 165), (108, 122)][top_level - 1]
   var y = ground
@@ -66,11 +78,18 @@ fn Sketch.raise_posts(edit self, edit dice: Dice) {
   }
 }
 
-fn post_places(bays: Int, edit dice: Dice) -> List<Int> {
-  wishes = List.filled_by(bays, _ => dice.between(150, 290) + 110 * Int(bays == 1))
+fn post_places(layout: Layout, edit dice: Dice) -> List<Int> {
+  var wishes = List<Int>()
+  for roof in layout.roofs {
+    bays = roof.right - roof.left
+    for _ in 0..bays {
+      wishes.push(max(roof.style.width / bays, 130) + dice.between(0, 160 / layout.bays))
+    }
+  }
+
   width = min(wishes.sum(), widest)
   List.filled_by(
-    bays + 1,
+    layout.bays + 1,
     post => (board_width - width) / 2 + wishes[..post].sum() * width / wishes.sum(),
   )
 }
@@ -81,11 +100,20 @@ fn Sketch.fourth_corner(self, post: Int, level: Int) -> (Int, Int) {
   (left.0 + below.0 - opposite.0, left.1 + below.1 - opposite.1)
 }
 
+fn Sketch.raise_arch(edit self, room: Room, edit dice: Dice) {
+  (left, right) = (@place(room.bay, room.ceiling), @place(room.bay + 1, room.ceiling))
+  place = out_of_true((left.0 + right.0) / 2, (left.1 + right.1) / 2 - arch_rise, edit dice)
+  @keystones[(room.bay, room.ceiling)] = @add(place)
+}
+
 // A panel's corners go counterclockwise, from its bottom left.
 fn Sketch.wall(self, room: Room, top: [Size]) -> Panel {
   left = @up_post(room.bay, room.floor, room.ceiling)
   right = @up_post(room.bay + 1, room.floor, room.ceiling)
-  Panel { finish: :wall, corners: left[..1] + right + top + left[1..].reversed() }
+  Panel {
+    finish: :wall,
+    corners: left[..1] + @keystone(room.bay, room.floor) + right + top + left[1..].reversed(),
+  }
 }
 
 fn Sketch.raise_roof(edit self, roof: Roof, edit dice: Dice) -> Panel? {
@@ -109,7 +137,7 @@ fn Sketch.raise_roof(edit self, roof: Roof, edit dice: Dice) -> Panel? {
 fn Sketch.raise_ridge(edit self, roof: Roof, is_mirrored: Bool, edit dice: Dice) -> List<Size> {
   (left, right) = (@place(roof.left, roof.level), @place(roof.right, roof.level))
   (width, eaves) = (right.0 - left.0, (left.1 + right.1) / 2)
-  height = min(dice.between(90, 130) + 20 * roof.style.ridge.size, eaves - highest_ridge)
+  height = min(dice.between(85, 125) + 25 * roof.style.ridge.size, eaves - highest_ridge)
   var ridge = List<Size>()
   for (across, up) in roof.style.ridge {
     x = if is_mirrored { right.0 - width * across / 100 } else { left.0 + width * across / 100 }
@@ -132,6 +160,10 @@ fn Sketch.up_post(self, post: Int, floor: Int, ceiling: Int) -> List<Size> {
   List
     .filled_by(ceiling - floor + 1, at => floor + at)
     .filter_map(level => @corners.get((post, level)))
+}
+
+fn Sketch.keystone(self, bay: Int, level: Int) -> List<Size> {
+  if @keystones.get((bay, level)) is some(keystone) { [keystone] } else { [] }
 }
 
 fn Sketch.gumdrop(self, post: Int, level: Int) -> Size {

@@ -3,7 +3,7 @@ import ../plans { round_window }
 import ./inspector { fault_in }
 
 fn first_sound_house(kind: Kind) -> House {
-  for seed in 0..100_000 {
+  for seed in 0..100_000_000 by seeds_per_layout {
     plan = sketch(kind, seed) else continue
     if fault_in(kind, plan.bake()) is none { return plan.bake() }
   }

@@ -19,10 +19,12 @@ pub fn glazed(take plan: Plan, foot: Size, edit dice: Dice) -> Plan? {
   for panel in copy house.panels {
     middle = middle_of(panel, house)
     is_round = panel.finish == :roof or panel.corners.size > 4
-    for shift in dice.one_of(window_shifts) {
+    shifts = dice.one_of(window_shifts)
+    largest_radius = if shifts.size == 1 { min(8 * panel.corners.size, 52) } else { 28 }
+    for shift in shifts {
       x = try Millimeters.of(middle.x + shift * width_of(panel, house) / 100)
       window = if is_round {
-        round_window(x, middle.y, dice.between(20, 8 * panel.corners.size))
+        round_window(x, middle.y, dice.between(20, largest_radius))
       } else {
         square_window(x, middle.y, half_width, half_height)
       }

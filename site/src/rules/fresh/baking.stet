@@ -1,0 +1,26 @@
+// Turns a fresh house's name into the house.
+import ../house { House }
+import ./names { Kind, Name }
+import ./recipes { cheapest_recipe }
+import ./sketches { sketch }
+
+// The recipe is found with this much icing, and the bag is then cut down to suit it.
+const ample_bag = 300
+
+table story_of(kind: Kind) -> Str {
+  :cottage => "Still warm from the oven, and not yet set."
+  :manor   => "The shortest brace isn't always a bargain in this house."
+  :palace  => "Grand, wobbly, and wise to the shortest brace. Think ahead."
+}
+
+// It's none if the seed's building can't be put up, or can't be made to stand.
+pub fn bake_from(seed: Int, name: Name) -> House? {
+  claim if result is some(house) { house.name == name.title() }
+  claim if result is some(house) { 10 <= house.bag - house.least_icing() <= 30 }
+
+  plan = try sketch(name.kind, seed)
+  var house = House { ..plan.bake(), name: name.title(), story: story_of(name.kind), bag: ample_bag }
+  house.recipe = try cheapest_recipe(house)
+  house.bag = house.least_icing() + 10 + seed.floor_mod(21)
+  house
+}
