@@ -2,6 +2,7 @@
 import ../house { House }
 import ./names { Kind, Name }
 import ./recipes { cheapest_recipe }
+import ./seeds { seed_of }
 import ./sketches { sketch }
 
 // The recipe is found with this much icing, and the bag is then cut down to suit it.
@@ -13,13 +14,27 @@ table story_of(kind: Kind) -> Str {
   :palace  => "Grand, wobbly, and wise to the shortest brace. Think ahead."
 }
 
+// This reads nothing but the name, so everyone gets the same house.
+pub fn bake(name: Name) -> House {
+  claim result.name == name.title()
+  claim 10 <= result.bag - result.least_icing() <= 30
+
+  bake_from(seed_of(name), name) else panic("a chosen seed makes no house")
+}
+
 // It's none if the seed's building can't be put up, or can't be made to stand.
 pub fn bake_from(seed: Int, name: Name) -> House? {
   claim if result is some(house) { house.name == name.title() }
   claim if result is some(house) { 10 <= house.bag - house.least_icing() <= 30 }
 
   plan = try sketch(name.kind, seed)
-  var house = House { ..plan.bake(), name: name.title(), story: story_of(name.kind), bag: ample_bag }
+  var house = House {
+    ..plan.bake(),
+    name: name.title(),
+    story: story_of(name.kind),
+    bag: ample_bag,
+  }
+
   house.recipe = try cheapest_recipe(house)
   house.bag = house.least_icing() + 10 + seed.floor_mod(21)
   house
