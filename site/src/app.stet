@@ -46,6 +46,7 @@ fn what_to_say() -> Text {
   if touch.hand.planned() is some(brace) { return words.about_planned(brace, game.bracing) }
   if touch.hand.anchor is not none { return words.while_piping }
   is_perfect = game.stands and stars_for(game.bracing) == 3
-  if is_perfect and progress.total_stars == progress.most_stars { return words.finale }
+  is_village_done = progress.total_stars == progress.most_stars
+  if is_perfect and is_village_done and game.id is :village(_) { return words.finale }
   words.about(game.news, game.bracing, game.wasted)
 }

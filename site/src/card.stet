@@ -3,7 +3,6 @@ import icons { Icon }
 import ./commands { Command }
 import ./doubles
 import ./game
-import ./rules/houses { houses }
 import ./rules/stars { Goal }
 import ./scene/sweets { LooseMark }
 
@@ -109,12 +108,12 @@ view Buttons() {
     >
       if game.is_let_go { "Keep piping" } else { "Let go" }
     </button>
-    if game.stands and game.number + 1 < houses.size {
+    if game.stands {
       <button
         class="main primary"
         on.click={
           count_once(event)
-          commands.open(game.number + 1)
+          commands.open(game.id.next())
         }
       >
         "Next house"

@@ -1,6 +1,7 @@
 // What the buttons and their keys do. Each first calls off any brace that's half piped.
 import widgets/shortcuts
 import ./game
+import ./rules/catalog { HouseId }
 import ./scene/touch
 
 pub table Command | label: Str               | keys: Str {
@@ -35,9 +36,9 @@ pub fn run(command: Command) {
   }
 }
 
-pub fn open(number: Size) {
+pub fn open(id: HouseId) {
   touch.cancel()
-  if number != game.number { game.open(number) }
+  if id != game.id { game.open(id) }
 
   // On a phone, the village is a long way below the board.
   Window.scroll_into_view("board")

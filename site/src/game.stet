@@ -1,24 +1,24 @@
 // The house that's being played, and the moves that change it.
 import ./draft { Draft }
 import ./progress
+import ./rules/catalog { HouseId }
 import ./rules/frame { Bar }
 import ./rules/groups { rigid_groups }
 import ./rules/hints { hint_for }
-import ./rules/houses { houses }
+import ./rules/house { House }
 import ./rules/stars { stars_for }
 import ./scene/pose { Pose }
 import ./scene/sway
 import ./words { News }
 
-// The house's place in the village.
-pub var number = progress.open_number()
-pub var draft = as_it_was_left(progress.open_number())
+pub var id = progress.last_opened()
+pub var draft = as_it_was_left(progress.last_opened().house())
 pub var news = News.quiet
 
-// The other houses that this tab has had open, by their places.
-var set_aside = Map<Size, Draft>()
+// The other houses that this tab has had open.
+var set_aside = Map<HouseId, Draft>()
 
-live saved_icing = progress.icing_on(houses[@number].name)
+live saved_icing = progress.icing_on(@id.title())
 
 pub live bracing = @draft.bracing()
 pub live groups = rigid_groups(@bracing.freedom)
@@ -40,23 +40,21 @@ task follow_other_tabs {
   restart on @saved_icing
 
   if @draft.seen == @saved_icing { return }
-  @draft = as_it_was_left(@number)
+  @draft = as_it_was_left(@bracing.house)
   @news = :changed_elsewhere
   sway.hold_anew(@bracing.freedom)
 }
 
-fn as_it_was_left(chosen: Size) -> Draft {
-  Draft(houses[chosen], progress.icing_on(houses[chosen].name))
-}
+fn as_it_was_left(house: House) -> Draft { Draft(house, progress.icing_on(house.name)) }
 
-pub fn open(chosen: Size) {
-  @set_aside[@number] = @draft
-  @number = chosen
+pub fn open(chosen: HouseId) {
+  @set_aside[@id] = @draft
+  @id = chosen
 
   // Steps from before another tab's change could erase its work.
   @draft = match @set_aside.swap_remove(chosen) {
     some(kept) if kept.seen == @saved_icing => kept
-    else => as_it_was_left(chosen)
+    else => as_it_was_left(chosen.house())
   }
 
   @news = :quiet

@@ -13,6 +13,30 @@ pub fn pipe(tab: BrowserTab, braces: Str) {
   for letter in braces.replace(" ", "").chars { tab.press_in(gumdrop("{letter}"), "enter") }
 }
 
+// Makes the move that the hint gives, and returns false if that's to let go.
+pub fn take_hint(tab: BrowserTab) -> Bool {
+  tab.press("h")
+  said = advice(tab)
+  if said.strip_prefix("Try a brace from ") is some(ends) {
+    pipe(tab, ends.replace(" to ", "").replace(".", ""))
+  } else if said.strip_prefix("The baker would nibble brace ") is some(brace) {
+    tab.press_in(css("g:has(> .brace[data-bar={brace.replace(".", "")}])"), "enter")
+  } else {
+    expect said == "That can't be bettered. Let go!"
+    return false
+  }
+
+  true
+}
+
+pub fn follow_hints(tab: BrowserTab) {
+  for _ in 0..20 {
+    if not take_hint(tab) { return }
+  }
+
+  panic("the hints go on too long")
+}
+
 pub fn point(tab: BrowserTab, x: F64, y: F64) { tab.point_at(css("#board"), x, y) }
 
 pub fn click_at(tab: BrowserTab, x: F64, y: F64) {

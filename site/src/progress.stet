@@ -2,6 +2,7 @@
 import json { Json }
 import storage
 import ./draft { Icing }
+import ./rules/catalog { HouseId }
 import ./rules/frame { Bar }
 import ./rules/houses { houses }
 import ./rules/stars { Stars }
@@ -33,9 +34,7 @@ live saved = storage.slot("icing-holds-it-up", Progress {})
 
 pub live total_stars = houses.sum(house => best_stars(house.name))
 
-pub fn open_number() -> Size {
-  houses.find_where(house => house.name == @saved.value.open_house) else 0
-}
+pub fn last_opened() -> HouseId { HouseId.titled(@saved.value.open_house) else :village(0) }
 
 pub fn best_stars(house: Str) -> Stars { @saved.value.attempts.get(house)?.best_stars else 0 }
 

@@ -1,5 +1,5 @@
 import test_tabs { css, open_tab }
-import ./playing { advice, figures, pipe, text_of }
+import ./playing { advice, figures, follow_hints, pipe, text_of }
 import ./rules/house { name_of }
 
 with test_tabs
@@ -76,7 +76,7 @@ test "the game goes on while nothing can be saved, and is saved once there's roo
   expect figures(tab) == "0 free motions | 8 cm of icing left"
 }
 
-test "the whole village can be finished" {
+test "the whole village can be finished, and its finale doesn't follow me to a fresh house" {
   set_time_limit(120s)
   tab = open_tab("/")
   for number, house in houses {
@@ -88,7 +88,12 @@ test "the whole village can be finished" {
 
   expect advice(tab)
     == "Every window in the village is lit, and not a drop was wasted. Happy holidays!"
-  expect not tab.is_visible("Next house")
+  tab.click("Next house")
+  expect text_of(tab, "h2") == "Cottage No. 1"
+  follow_hints(tab)
+  tab.press("g")
+  expect advice(tab) == "It stands, on the least icing possible. Three stars!"
+  expect text_of(tab, "#total") == "36 of 36 stars"
 }
 
 test "two tabs that play at once keep each other's stars" {

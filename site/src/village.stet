@@ -15,9 +15,9 @@ pub view Village() {
         aria-description="{stars} of 3 stars"
         class="plain"
         aria-label={house.name}
-        aria-current={number == game.number}
+        aria-current={game.id == :village(number)}
         data-tip={house.name}
-        on.click={commands.open(number)}
+        on.click={commands.open(:village(number))}
       >
         <Miniature house={house}/>
         <span>

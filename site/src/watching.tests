@@ -1,15 +1,15 @@
 // Reads the page as a player would, and holds what it shows to the referee's rulings.
 import test_tabs { BrowserTab, css }
 import ./playing { advice, figures, loose_on, text_of }
+import ./rules/catalog { HouseId }
 import ./rules/frame { Bar }
 import ./rules/house { bars_named, letter, name_of }
-import ./rules/houses { houses }
 import ./rules/referee { Referee }
 
 // The house and the braces that are on the screen.
 pub fn drawn_on(tab: BrowserTab) -> Referee {
   name = text_of(tab, ".recipe h2")
-  house = houses.first_where(baked => baked.name == name) else panic("no house has that name")
+  house = (HouseId.titled(name) else panic("no house has that name")).house()
   braces = List.filled_by(tab.count(css(".brace")), at => {
     brace = css("#board > :nth-child({at + 1} of :has(> .brace)) > .brace")
     bars_named(tab.attribute(brace, "data-bar") else panic("a brace has no name"))[0]
