@@ -4,6 +4,7 @@ import ./card { Card }
 import ./commands
 import ./game
 import ./help { Help }
+import ./oven { Oven }
 import ./progress
 import ./rules/stars { stars_for }
 import ./scene/board { Board }
@@ -37,7 +38,10 @@ view Page() {
       </div>
       <Card/>
     </main>
-    <Village/>
+    <div class="houses">
+      <Village/>
+      <Oven/>
+    </div>
     <tooltips.Tooltips/>
   </div>
 }

@@ -102,7 +102,7 @@ view Buttons() {
       class.primary={not game.stands}
       class.ready={game.bracing.passes() and not game.is_let_go}
       on.click={
-        count_once(event)
+        doubles.count_click_once(event)
         commands.run(:let_go)
       }
     >
@@ -112,7 +112,7 @@ view Buttons() {
       <button
         class="main primary"
         on.click={
-          count_once(event)
+          doubles.count_click_once(event)
           commands.open(game.id.next())
         }
       >
@@ -120,9 +120,4 @@ view Buttons() {
       </button>
     }
   </div>
-}
-
-// A key's click has no count, and no place.
-fn count_once(click: PointerEvent) {
-  if click.click_count > 0 { doubles.count_once(click) }
 }

@@ -1,7 +1,7 @@
-import test_tabs { BrowserTab, css, open_tab }
+import test_tabs { BrowserTab, css, open_tab, wait }
 import ./playing { pipe }
 import ./rules/house { name_of }
-import ./rules/houses { houses }
+import ./rules/samples { sample_houses }
 
 with test_tabs
 
@@ -26,7 +26,7 @@ test "on a phone, the name, the figures and the goals come before Let go, with n
 
 test "every house fits a phone's first screen, whether it's held, sags or stands" {
   set_time_limit(240s)
-  house = houses[each(0..houses.size)]
+  house = sample_houses[each(0..sample_houses.size)]
   tab = open_tab("/")
   tab.resize(390, 800)
   tab.store(:local, "icing-holds-it-up", "\{\"open_house\":\"{house.name}\"}")
@@ -38,4 +38,15 @@ test "every house fits a phone's first screen, whether it's held, sags or stands
     tab.press("g")
     expect_first_screen(tab)
   }
+}
+
+test "on a phone, a house that's opened from the oven is brought into view" {
+  set_time_limit(120s)
+  tab = open_tab("/")
+  tab.resize(390, 800)
+  for target in ["Fresh from the oven", "Palace", "Today", "Open"] { tab.tap(target) }
+  wait(1s)
+  button = tab.bounding_box("Let go")
+  expect tab.bounding_box(css("#board")).y > -1.0 and button.y + button.height <= 800.0
+  expect not tab.overflows_horizontally(css("html"))
 }

@@ -17,6 +17,11 @@ pub fn count_once(event: PointerEvent) {
   @first = Click { at: vec2(event.client_x, event.client_y), time: Clock.monotonic() }
 }
 
+// A key's click has no count, and no place.
+pub fn count_click_once(click: PointerEvent) {
+  if click.click_count > 0 { count_once(click) }
+}
+
 task drop_second_clicks {
   document.on_pointerdown(event => {
     @is_dropping = @first.take() is some(click)

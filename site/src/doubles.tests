@@ -1,5 +1,7 @@
 import test_tabs { BrowserTab, css, open_tab, wait }
-import ./playing { advice, bars_with, click_at, figures, pipe, point, text_of }
+import ./playing {
+  advice, bars_with, click_at, figures, follow_hints, open_house, pipe, point, text_of,
+}
 import ./rules/house { name_of }
 import ./watching { drawn_on }
 
@@ -76,12 +78,13 @@ fn Twins.expect_alike(self, target: Str, across: F64, down: F64) {
 }
 
 fn hit_window(tab: BrowserTab, x: F64, y: F64, is_finger: Bool) {
-  page = tab.bounding_box(css(".page"))
+  top = css(if tab.count(css("dialog")) > 0 { "dialog" } else { ".page" })
+  page = tab.bounding_box(top)
   if is_finger {
-    tab.finger_down(css(".page"), x - page.x, y - page.y)
+    tab.finger_down(top, x - page.x, y - page.y)
     tab.finger_up()
   } else {
-    tab.point_at(css(".page"), x - page.x, y - page.y)
+    tab.point_at(top, x - page.x, y - page.y)
     tab.pointer_down()
     tab.pointer_up()
   }
@@ -120,6 +123,39 @@ test "a double click or tap on either end of a main button does just what one do
     twins.both(tab => tab.scroll_by(css(".buttons"), 0.0, 400.0))
     twins.expect_alike(button, across, 0.5)
   }
+}
+
+// The oven is in the middle of the window, so the window's height decides what its buttons hide.
+test "a double click or tap that opens a house from the oven doesn't reach what the oven hid" {
+  set_time_limit(240s)
+  twins = Twins(each(false, true), "The Sliding Roof", "")
+  twins.both(tab => {
+    open_house(tab, "Palace No. 8")
+    follow_hints(tab)
+  })
+
+  for (button, width, height, hidden) in [
+    ("Open", 390, 1120, css(".main")),
+    ("Palace No. 8", 390, 950, css(".main")),
+    ("Open", 800, 800, css("#board")),
+    ("Palace No. 8", 800, 700, css("#board")),
+  ] {
+    twins.both(tab => {
+      tab.resize(width, height)
+      tab.press_in("Fresh from the oven", "enter")
+      tab.type(css("#oven-number"), "8")
+      expect tab.bounding_box(button).overlaps(tab.bounding_box(hidden))
+    })
+
+    twins.expect_alike(button, 0.5, 0.5)
+  }
+}
+
+test "a double click or tap on the oven opens it, and does no more" {
+  set_time_limit(120s)
+  twins = Twins(each(false, true), "The Sliding Roof", "")
+  twins.both(tab => tab.focus("Fresh from the oven"))
+  twins.expect_alike("Fresh from the oven", 0.5, 0.5)
 }
 
 test "quick clicks in different places are two" {

@@ -20,6 +20,11 @@ pub view Help() {
       <h2 id="help-title" tabindex="-1" autofocus>"How to play"</h2>
       <Steps/>
       <p>
+        <b>"Fresh from the oven. "</b>
+        "Beside the village, the oven bakes a cottage, a manor and a palace for each day of the year. "
+        "Choose a size and a number from 1 to 366, or Today. Fresh stars have their own total."
+      </p>
+      <p>
         "With a keyboard, Tab goes to each brace and gumdrop, and Enter taps it. "
         "Once you've let go, the arrow keys tug a gumdrop."
       </p>

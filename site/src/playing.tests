@@ -37,6 +37,15 @@ pub fn follow_hints(tab: BrowserTab) {
   panic("the hints go on too long")
 }
 
+// Opens any house by its title, as a player would.
+pub fn open_house(tab: BrowserTab, title: Str) {
+  (size, some(number)) = title.cut_text(" No. ") else return tab.click(title)
+  tab.press_in("Fresh from the oven", "enter")
+  tab.click(size)
+  tab.type(css("#oven-number"), number)
+  tab.press("enter")
+}
+
 pub fn point(tab: BrowserTab, x: F64, y: F64) { tab.point_at(css("#board"), x, y) }
 
 pub fn click_at(tab: BrowserTab, x: F64, y: F64) {

@@ -4,6 +4,7 @@ import storage
 import ./draft { Icing }
 import ./rules/catalog { HouseId }
 import ./rules/frame { Bar }
+import ./rules/fresh/names { Name, every_name }
 import ./rules/houses { houses }
 import ./rules/stars { Stars }
 
@@ -33,6 +34,13 @@ pub const most_stars = 3 * houses.size
 live saved = storage.slot("icing-holds-it-up", Progress {})
 
 pub live total_stars = houses.sum(house => best_stars(house.name))
+
+// Those where there's icing or a star, by size and then by number.
+pub live fresh_houses: List<Name> = every_name.filter(
+  name => best_stars(name.title()) > 0 or not icing_on(name.title()).braces.is_empty()
+)
+
+pub live fresh_stars = @fresh_houses.sum(name => best_stars(name.title()))
 
 pub fn last_opened() -> HouseId { HouseId.titled(@saved.value.open_house) else :village(0) }
 

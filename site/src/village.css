@@ -1,6 +1,7 @@
 nav { display: grid; grid-template-columns: repeat(12, minmax(0, 1fr)); gap: 0.4rem }
 
 button {
+  --unearned: rgb(255 255 255 / 0.22);
   display: grid;
   justify-items: center;
   gap: 0.2rem;
@@ -13,7 +14,7 @@ button:hover { background: #3b346e }
 button[aria-current="true"] { background: #4a4188; box-shadow: inset 0 0 0 2px var(--cream) }
 button:focus-visible { outline: 3px solid var(--gold) }
 
-span { --unearned: rgb(255 255 255 / 0.22); display: flex; gap: 2px; font-size: 0.65rem }
+span { display: flex; gap: 2px; font-size: 0.65rem }
 svg { width: 100%; height: 3.2rem }
 polygon { stroke: var(--biscuit); stroke-width: 18; stroke-linejoin: round }
 ellipse { fill: var(--cocoa) }

@@ -20,12 +20,16 @@ pub view Village() {
         on.click={commands.open(:village(number))}
       >
         <Miniature house={house}/>
-        <span>
-          for star in 0..3 { <i class="star" class.earned={star < stars}></i> }
-        </span>
+        <StarRow stars={stars}/>
       </button>
     }
   </nav>
+}
+
+pub view StarRow(stars: Int) {
+  <span>
+    for star in 0..3 { <i class="star" class.earned={star < stars}></i> }
+  </span>
 }
 
 view Miniature(house: House) {

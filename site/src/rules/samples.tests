@@ -2,9 +2,15 @@
 import random
 import ./bracing { Bracing }
 import ./frame { Bar, Joint }
+import ./fresh/baking { bake }
+import ./fresh/names { Kind, Name }
 import ./geometry { Point }
 import ./house { House, Opening, bars_named }
+import ./houses { houses }
 import ./referee { Referee }
+
+// The village, and a fresh house of each size, for tests that are too slow to try them all.
+pub const sample_houses: List<House> = houses + Kind.all.map(kind => bake(Name { kind, number: 366 }))
 
 // This is simple enough to work out by hand.
 //

@@ -48,7 +48,10 @@ fn Survey.explore(edit self, house: House, braces: [Bar], choices: [Choice], mot
     if not @stops_a_motion(choice, braces) { continue }
     left = house.bag - used - choice.cost
     rest = choices[at + 1..].filter_map(other => {
-      if other.is_idle() or other.cost > left or do_touch(house, choice.bar, other.bar) { return none }
+      if other.is_idle() or other.cost > left or do_touch(house, choice.bar, other.bar) {
+        return none
+      }
+
       some(other.after(choice))
     })
 

@@ -1,5 +1,4 @@
 // Says what's wrong with a building, going by the ticket and not by the code that sketched it.
-import vectors { vec2 }
 import ../../scene/pose { Pose, spot_of }
 import ../house { House, Opening, Shape }
 import ../referee { Referee, do_touch, line_of }
@@ -21,7 +20,9 @@ pub fn fault_in(kind: Kind, house: House) -> Fault? {
   for at, home in pose.homes {
     if pose.homes[..at].any(other => (other - home).length() < 90.0) { return :gumdrops_too_close }
     if not (90.0 <= home.x <= 710.0 and 90.0 <= home.y) { return :too_near_the_edge }
-    if house.panels.any(panel => not panel.corners.has(at) and pose.surrounds(panel.corners, home)) {
+    if house.panels.any(
+      panel => not panel.corners.has(at) and pose.surrounds(panel.corners, home)
+    ) {
       return :panels_overlap
     }
   }
@@ -69,8 +70,12 @@ fn has_every_part(house: House) -> Bool {
 
 // It's in just one panel, and a stick, which is drawn 17 mm wide, leaves a gap beside it.
 fn is_well_placed(window: Opening, house: House, pose: Pose) -> Bool {
-  wider =
-    Opening { ..window, half_width: window.half_width + 12, half_height: window.half_height + 12 }
+  wider = Opening {
+    ..window,
+    half_width: window.half_width + 12,
+    half_height: window.half_height + 12,
+  }
+
   house.panels.count(panel => pose.surrounds(panel.corners, spot_of(window.center))) == 1
     and not house.sticks.any(stick => line_of(house, stick).covers(wider))
     and house.windows.count(other => do_overlap(window, other)) == 1

@@ -71,7 +71,9 @@ pub fn Layout.has_gumdrop(self, post: Int, level: Int) -> Bool {
 // Whether this is the top right corner of a room that has only four.
 pub fn Layout.closes_a_room(self, post: Int, level: Int) -> Bool {
   @rooms.has(Room { bay: post - 1, floor: level - 1, ceiling: level })
-    and not @rooms.any(room => room.bay == post - 1 and room.ceiling == level - 1 and room.is_arched)
+    and not @rooms.any(
+      room => room.bay == post - 1 and room.ceiling == level - 1 and room.is_arched
+    )
     and @open_roof_over(post - 1, level) is none
 }
 

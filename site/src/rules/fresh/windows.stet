@@ -11,7 +11,8 @@ const margin = 17
 // The door goes in the room whose left foot is `foot`. It's none if the door doesn't fit there.
 pub fn glazed(take plan: Plan, foot: Size, edit dice: Dice) -> Plan? {
   var house = plan.bake()
-  porch = house.panels.first_where(panel => panel.corners[0] == foot) else panic("a foot has a room")
+  porch =
+    house.panels.first_where(panel => panel.corners[0] == foot) else panic("a foot has a room")
   if not add_if_clear(door_in(porch, house, edit dice), edit house) { return none }
 
   // The rooms of one house have windows of one size.
