@@ -4,6 +4,7 @@ import ./card { Card }
 import ./commands
 import ./game
 import ./help { Help }
+import ./links { BrowserCopier, Copier }
 import ./oven { Oven }
 import ./progress
 import ./rules/stars { stars_for }
@@ -11,6 +12,8 @@ import ./scene/board { Board }
 import ./scene/touch
 import ./village { Village }
 import ./words
+
+with Copier = BrowserCopier {}
 
 view Page() {
   var listener = shortcuts.Listener()

@@ -39,6 +39,11 @@ li { display: flex; align-items: center; gap: 0.5rem; margin: 0 }
 .key .pastels { background: linear-gradient(90deg, #ff9ccb 33%, #7cc8ff 33% 67%, #fff066 67%) }
 .key .spare { border-color: var(--cherry); background: white }
 
+.link-row { display: grid; grid-template-columns: auto minmax(0, 1fr); align-items: center; gap: 0.25rem 0.5rem }
+.link-row button { color: inherit; border: 1px solid #dcc29a }
+.link-row p { font-size: 0.8rem; line-height: 1.2 }
+.link-row textarea { grid-column: 1 / -1; min-height: 0; font-size: 0.8rem; resize: none; word-break: break-all }
+
 .tools { display: grid; grid-template-columns: repeat(4, 1fr); margin-top: auto }
 .tools button { flex-direction: column; gap: 0.15rem; height: auto; padding: 0.45rem 0; color: inherit; font-size: 0.8rem }
 .tools :global(svg) { width: 1.25rem; height: 1.25rem }
@@ -56,7 +61,8 @@ li { display: flex; align-items: center; gap: 0.5rem; margin: 0 }
   .figure b { display: inline; font-size: 1.6rem }
   .goals li { padding: 0.15rem 0; font-size: 0.95rem }
   .tools { order: 1 }
-  .key { order: 2 }
+  .link-row { order: 2 }
+  .key { order: 3 }
 }
 
 @media (prefers-reduced-motion: no-preference) {

@@ -3,6 +3,8 @@ import icons { Icon }
 import ./commands { Command }
 import ./doubles
 import ./game
+import ./links { Copier }
+import ./rules/fresh/names { Name }
 import ./rules/stars { Goal }
 import ./scene/sweets { LooseMark }
 
@@ -18,6 +20,7 @@ pub view Card() {
     </div>
     <Goals/>
     <Key/>
+    if game.id is :fresh(name) { <CopyLink name={name} key={name.slug()}/> }
     <div class="tools">
       <Tool command={:undo}><Icon name={icons.undo_2}/></Tool>
       <Tool command={:redo}><Icon name={icons.redo_2}/></Tool>
@@ -82,6 +85,39 @@ view Key() {
     <li><i class="spare"></i>"Wasted icing"</li>
     <li><svg viewBox="-21 12 42 21" aria-hidden="true"><LooseMark/></svg>"Loose: it can move"</li>
   </ul>
+}
+
+type Copying = not_asked | copied | refused
+
+view CopyLink(name: Name) {
+  var copying = Copying.not_asked
+
+  action copy_link() {
+    skip if running
+
+    @copying = :not_asked
+    answer = await Copier.put(links.address_of(name))
+    @copying = if answer is :copied { :copied } else { :refused }
+  }
+
+  <div class="link-row">
+    <button class="ghost" on.click={copy_link()}><Icon name={icons.link}/>"Copy link"</button>
+    <p role="status">
+      match @copying {
+        :not_asked => {}
+        :copied => "Copied. Send it to a friend!"
+        :refused => "The browser won't copy it, so here it is."
+      }
+    </p>
+    if @copying == :refused {
+      <textarea
+        aria-label="Link to this house"
+        readonly
+        rows="1"
+        value={links.address_of(name)}
+      ></textarea>
+    }
+  </div>
 }
 
 view Tool(command: Command, children: view()) {

@@ -1,5 +1,6 @@
 // The house that's being played, and the moves that change it.
 import ./draft { Draft }
+import ./links
 import ./progress
 import ./rules/catalog { HouseId }
 import ./rules/frame { Bar }
@@ -11,9 +12,9 @@ import ./scene/pose { Pose }
 import ./scene/sway
 import ./words { News }
 
-pub var id = progress.last_opened()
-pub var draft = as_it_was_left(progress.last_opened().house())
-pub var news = News.quiet
+pub var id = first_to_open()
+pub var draft = as_it_was_left(first_to_open().house())
+pub var news = if links.followed() == :broken { News.broken_link } else { News.quiet }
 
 // The other houses that this tab has had open.
 var set_aside = Map<HouseId, Draft>()
@@ -34,7 +35,10 @@ pub live pose = if sway.pose.homes.is_empty() {
   sway.pose
 }
 
-task begin { sway.introduce(@bracing.freedom) }
+task begin {
+  if links.followed() is :to(name) { progress.note_opened(name.title()) }
+  sway.introduce(@bracing.freedom)
+}
 
 task follow_other_tabs {
   restart on @saved_icing
@@ -43,6 +47,10 @@ task follow_other_tabs {
   @draft = as_it_was_left(@bracing.house)
   @news = :changed_elsewhere
   sway.hold_anew(@bracing.freedom)
+}
+
+fn first_to_open() -> HouseId {
+  if links.followed() is :to(name) { :fresh(name) } else { progress.last_opened() }
 }
 
 fn as_it_was_left(house: House) -> Draft { Draft(house, progress.icing_on(house.name)) }
@@ -59,6 +67,7 @@ pub fn open(chosen: HouseId) {
 
   @news = :quiet
   progress.note_opened(@bracing.house.name)
+  links.forget()
   sway.introduce(@bracing.freedom)
 }
 

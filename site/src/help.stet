@@ -22,7 +22,8 @@ pub view Help() {
       <p>
         <b>"Fresh from the oven. "</b>
         "Beside the village, the oven bakes a cottage, a manor and a palace for each day of the year. "
-        "Choose a size and a number from 1 to 366, or Today. Fresh stars have their own total."
+        "Choose a size and a number from 1 to 366, or Today. Fresh stars have their own total. "
+        "Copy link lets a friend try the same house, with icing of their own."
       </p>
       <p>
         "With a keyboard, Tab goes to each brace and gumdrop, and Enter taps it. "

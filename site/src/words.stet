@@ -16,6 +16,7 @@ pub type News =
   | let_go
   | hint(Hint)
   | changed_elsewhere
+  | broken_link
 
 pub fn about(news: News, bracing: Bracing, wasted: [Bar]) -> Text {
   match news {
@@ -26,6 +27,7 @@ pub fn about(news: News, bracing: Bracing, wasted: [Bar]) -> Text {
     :hint(:nibble(brace)) => "The baker would nibble brace {name_of(brace)}."
     :hint(:let_go) => "That can't be bettered. Let go!"
     :changed_elsewhere => "This house's icing was changed in another tab."
+    :broken_link => "That link names no house, so here's {bracing.house.name}."
     :quiet if not wasted.is_empty() => about_wasted(wasted)
     :quiet => while_held(bracing)
   }

@@ -10,7 +10,8 @@ import ./houses { houses }
 import ./referee { Referee }
 
 // The village, and a fresh house of each size, for tests that are too slow to try them all.
-pub const sample_houses: List<House> = houses + Kind.all.map(kind => bake(Name { kind, number: 366 }))
+pub const sample_houses: List<House> =
+  houses + Kind.all.map(kind => bake(Name { kind, number: 366 }))
 
 // This is simple enough to work out by hand.
 //
