@@ -81,9 +81,9 @@ test "each size has twenty arrangements or more, and neighboring numbers look pl
 test "every name still gives the house that it first gave" {
   set_time_limit(120s)
   (kind, fingerprint) = each(
-    (Kind.cottage, "1b20a96446a23617"),
-    (Kind.manor, "787caf5044930c82"),
-    (Kind.palace, "33ac79657012a2db"),
+    (Kind.cottage, "9a31c421d777e2bf"),
+    (Kind.manor, "b75447f4d814975f"),
+    (Kind.palace, "c54511ed23d67768"),
   )
   plans = houses_of(kind).map(written_out).join("\n")
   expect codec.hex(sha256.sha256(plans.bytes))[..16] == fingerprint

@@ -8,6 +8,7 @@ pub type Fault =
   | wrong_size
   | gumdrops_too_close
   | too_near_the_edge
+  | gumdrops_in_line
   | sticks_cross
   | stick_grazes_a_gumdrop
   | panels_overlap
@@ -28,6 +29,7 @@ pub fn fault_in(kind: Kind, house: House) -> Fault? {
   }
 
   if not has_its_motions(kind, house) { return :wrong_size }
+  if has_three_in_line(house) { return :gumdrops_in_line }
   for stick in house.sticks {
     if house.sticks.any(other => do_touch(house, stick, other)) { return :sticks_cross }
     for at, joint in house.joints {
@@ -57,6 +59,22 @@ fn has_its_motions(kind: Kind, house: House) -> Bool {
     :manor => motions is 5 | 6
     :palace => motions is 7 | 8
   }
+}
+
+// Two bars in a straight line keep their far ends apart for a first instant, even while they can
+// fold. No brace can join those ends, but the wobble would hold them as if one did.
+fn has_three_in_line(house: House) -> Bool {
+  for at, one in house.joints {
+    for two in house.joints[..at] {
+      for three in house.joints[at + 1..] {
+        (start, middle, end) = (spot_of(one.at), spot_of(two.at), spot_of(three.at))
+        is_in_snow = one.is_stuck and two.is_stuck and three.is_stuck
+        if not is_in_snow and (middle - start).cross(end - start) == 0.0 { return true }
+      }
+    }
+  }
+
+  false
 }
 
 fn has_every_part(house: House) -> Bool {

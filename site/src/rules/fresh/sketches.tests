@@ -1,4 +1,4 @@
-import ../house { House, bars_named }
+import ../house { House }
 import ../plans { round_window }
 import ./inspector { fault_in }
 
@@ -35,4 +35,10 @@ test "the inspector notices a building that's been spoiled" {
   astray.windows.push(each(round_window(40, 40, 20), round_window(other.x, other.y + 30, 20)))
   expect [crowded, wide, doorless, astray].map(house => fault_in(:manor, house))
     == [some(:gumdrops_too_close), :too_near_the_edge, :part_missing, :window_astray]
+}
+
+// This was Manor No. 7 at first. G, H and I are level, and the wobble kept them so.
+test "the inspector notices three gumdrops in a straight line" {
+  plan = sketch(:manor, 163096) else panic("that seed makes a building")
+  expect fault_in(:manor, plan.bake()) == :gumdrops_in_line
 }
