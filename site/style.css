@@ -28,6 +28,11 @@ html, body, .page { background: var(--night) }
 [data-tint="berry"] { --tint: #ea5fe0 }
 [data-tint="indigo"] { --tint: #7482ff }
 [data-tint="lime"] { --tint: #b4d92e }
+[data-tint="coral"] { --tint: #ff7a52 }
+[data-tint="cobalt"] { --tint: #1f8fd6 }
+[data-tint="slate"] { --tint: #a9b1c2 }
+[data-tint="plum"] { --tint: #9548c9 }
+[data-tint="olive"] { --tint: #8a9422 }
 
 .star {
   flex: none;

@@ -3,9 +3,27 @@ import ../rules/frame { Bar }
 import ../rules/groups { Group }
 
 // Mint is kept for the group that's set. A house that stands is decorated in place of any tint.
-pub type Tint = bare | decorated | mint | rose | sky | lemon | lilac | berry | indigo | lime
+pub type Tint =
+  | bare
+  | decorated
+  | mint
+  | rose
+  | sky
+  | lemon
+  | lilac
+  | berry
+  | indigo
+  | lime
+  | coral
+  | cobalt
+  | slate
+  | plum
+  | olive
 
 const moving_tints: List<Tint> = [:rose, :sky, :lemon, :lilac, :berry, :indigo, :lime]
+
+// These are harder to tell apart, so they wait until the others have run out, as a palace's can.
+const spare_tints: List<Tint> = [:coral, :cobalt, :slate, :plum, :olive]
 
 pub type Tints { groups: List<(Group, Tint)> }
 
@@ -15,7 +33,7 @@ pub fn Tints.new(groups: [Group], is_decorated: Bool) -> Tints {
   var tinted = List<(Group, Tint)>()
   for group in groups {
     first = (group.bars[0].from + group.bars[0].to) % 4
-    choices = moving_tints[first..] + moving_tints[..first]
+    choices = moving_tints[first..] + moving_tints[..first] + spare_tints
     unused = choices.first_where(choice => tinted.all(((_, used)) => used != choice))
     tinted.push((group, if group.is_set { set_tint } else { unused else choices[0] }))
   }

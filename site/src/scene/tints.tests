@@ -1,20 +1,40 @@
+import ../rules/bracing { Bracing }
+import ../rules/fresh/baking { bake }
+import ../rules/fresh/names { Kind, Name, every_name }
 import ../rules/groups { rigid_groups }
+import ../rules/house { bars_named }
 import ../rules/houses { houses }
 import ../rules/samples { random_bracings }
 
 // There are only so many colors, so a house with too many groups would have to use one twice.
-test "two sticks share a tint just if they can only move as one piece" {
-  set_time_limit(120s)
-  house = houses[each(0..houses.size)]
-  for bracing in random_bracings(house, 20) {
-    tints = Tints(rigid_groups(bracing.freedom), false)
-    for at, one in house.sticks {
-      tint = tints.of_bar(one)
-      for other in house.sticks[..at] {
-        spans = [other.from, other.to].flat_map(end => [Bar(one.from, end), Bar(one.to, end)])
-        is_one_piece = spans.all(span => bracing.freedom.holds(span))
-        expect (tint != :bare and tints.of_bar(other) == tint) == is_one_piece
-      }
+fn expect_true_tints(bracing: Bracing) {
+  tints = Tints(rigid_groups(bracing.freedom), false)
+  for at, one in bracing.house.sticks {
+    tint = tints.of_bar(one)
+    for other in bracing.house.sticks[..at] {
+      spans = [other.from, other.to].flat_map(end => [Bar(one.from, end), Bar(one.to, end)])
+      is_one_piece = spans.all(span => bracing.freedom.holds(span))
+      expect (tint != :bare and tints.of_bar(other) == tint) == is_one_piece
     }
   }
+}
+
+test "two sticks share a tint just if they can only move as one piece" {
+  set_time_limit(120s)
+  for bracing in random_bracings(houses[each(0..houses.size)], 20) { expect_true_tints(bracing) }
+}
+
+test "that holds in every fresh house too" {
+  set_time_limit(120s)
+  kind = each(Kind.all)
+  for name in every_name.filter(name => name.kind == kind) {
+    for bracing in random_bracings(bake(name), 1) { expect_true_tints(bracing) }
+  }
+}
+
+test "a palace with more than seven groups that move has a tint for each" {
+  (number, braces, groups) = each((12, "NP CM KM LM PR KP", 8), (65, "IM BM JM IO OP QR", 9))
+  bracing = Bracing.with_braces(bake(Name { kind: :palace, number }), bars_named(braces))
+  expect rigid_groups(bracing.freedom).count(group => not group.is_set) == groups
+  expect_true_tints(bracing)
 }
