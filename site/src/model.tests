@@ -1,11 +1,11 @@
 // Plays a game on the page and on a plain model of it, and compares the two after every move.
 import random
 import test_tabs { BrowserTab, css, open_tab }
-import ./playing { advice, pipe, text_of }
+import ./playing { advice, open_house, pipe, text_of }
 import ./rules/frame { Bar }
 import ./rules/house { House, name_of }
-import ./rules/houses { houses }
 import ./rules/referee { Referee, every_pair }
+import ./rules/samples { sample_houses }
 import ./undoing { Snapshot, Steps }
 import ./watching { count_on, drawn_on, expect_truth_on, ruling_of }
 
@@ -40,21 +40,29 @@ fn Model.now(self) -> Referee {
   Referee { house: copy @here.house, braces: @here.icing.braces }
 }
 
+fn Model.stars(self, are_fresh: Bool) -> Int {
+  @best_stars
+    .map((name, stars) => if name.contains(" No. ") == are_fresh { stars } else { 0 })
+    .sum()
+}
+
 test "through a long game in each house, the count, the colors and the verdict are right" {
   set_time_limit(240s)
-  number = each(0..houses.size)
+  number = each(0..sample_houses.size)
   var model = Model {
-    here: Plot { house: houses[number] },
-    next_door: Plot { house: houses[(number + 1) % houses.size] },
+    here: Plot { house: sample_houses[number] },
+    next_door: Plot { house: sample_houses[(number + 1) % sample_houses.size] },
   }
 
   tab = open_tab("/")
-  tab.click(houses[number].name)
+  open_house(tab, sample_houses[number].name)
   for (move, pick) in game_for(number) {
     model.play(move, pick, tab)
     expect drawn_on(tab) == model.now()
     expect tab.count(css("#board.let-go")) == Int(model.is_let_go)
-    expect text_of(tab, "#total") == "{model.best_stars.values().sum()} of 36 stars"
+    expect text_of(tab, "#total") == "{model.stars(are_fresh: false)} of 36 stars"
+    expect text_of(tab, "#fresh-total")
+      == model.stars(are_fresh: true).with_noun("fresh star", "fresh stars")
     expect_truth_on(tab, model.now())
   }
 }
@@ -63,7 +71,7 @@ test "through a long game in each house, the count, the colors and the verdict a
 // stands, and then falls.
 fn game_for(number: Size) -> List<(Move, Int)> {
   var dice = random.new(u64(number))
-  var moves = houses[number].recipe.map(_ => Move.pipe_recipe)
+  var moves = sample_houses[number].recipe.map(_ => Move.pipe_recipe)
   moves.extend([:let_go, :pipe_wasted, :let_go, :nibble, :nibble])
   deck = Move.all.flat_map(move => List.filled(move.weight, move))
   for _ in 0..50 { moves.push(deck[dice.below(deck.size)]) }
@@ -100,7 +108,7 @@ fn Model.play(edit self, move: Move, pick: Int, tab: BrowserTab) {
       @is_let_go = false
     }
     :go_next_door => {
-      tab.click(@next_door.house.name)
+      open_house(tab, @next_door.house.name)
       (@here, @next_door) = (@next_door, @here)
       @is_let_go = false
     }

@@ -1,7 +1,6 @@
 import ./house { bars_named }
-import ./houses { houses }
 import ./referee { Referee, every_pair }
-import ./samples { bar, cottage_with }
+import ./samples { bar, cottage_with, sample_houses }
 
 test "a house passes once its last motion is stopped" {
   expect ["", "AE", "DH", "AE DH"].map(braces => cottage_with(braces).free_motions())
@@ -57,7 +56,7 @@ test "in a house that still moves, nibbling a wasted brace frees nothing, and th
 // Apart from the bag, no rule is about more than two braces.
 test "in each house, bare or with any one brace, just what the referee allows is accepted" {
   set_time_limit(120s)
-  house = houses[each(0..houses.size)]
+  house = sample_houses[each(0..sample_houses.size)]
   (bare, pairs) = (Bracing(house), every_pair(house))
   legal = Referee { house }.legal_braces()
   expect pairs.filter(brace => bare.refusal(brace) is none) == legal
@@ -73,7 +72,7 @@ test "in each house, bare or with any one brace, just what the referee allows is
 // The claims can't show that motion.stet has the right definitions, but this can.
 test "the referee agrees on the count, the wasted braces and what moves" (picks: List<u8>) {
   set_time_limit(120s)
-  house = houses[each(0..houses.size)]
+  house = sample_houses[each(0..sample_houses.size)]
   referee = Referee.picking(house, picks)
   bracing = Bracing.with_braces(house, referee.braces)
   expect bracing.braces == referee.braces

@@ -1,7 +1,6 @@
 import ./bracing { Bracing }
 import ./house { bars_named, name_of }
-import ./houses { houses }
-import ./samples { cottage, cottage_with }
+import ./samples { cottage, cottage_with, sample_houses }
 
 fn groups_with(braces: Str) -> List<Text> {
   rigid_groups(cottage_with(braces).freedom).map(group => {
@@ -43,7 +42,7 @@ test "two bars share a group just if no distance between their ends can change" 
   pick: u8,
 ) {
   set_time_limit(120s)
-  house = houses[number % houses.size]
+  house = sample_houses[number % sample_houses.size]
   size = house.joints.size
   braces = ends.map(((one, other)) => Bar(one % size, other % size))
   freedom = Bracing.with_braces(house, braces).freedom

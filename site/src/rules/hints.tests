@@ -1,5 +1,4 @@
-import ./houses { houses }
-import ./samples { bar, cottage_with }
+import ./samples { bar, cottage_with, sample_houses }
 
 test "a hint keeps a brace that's as good as the recipe's, and points out one that isn't" {
   expect hint_for(cottage_with("BD")) == :pipe(bar("DH"))
@@ -9,7 +8,7 @@ test "a hint keeps a brace that's as good as the recipe's, and points out one th
 
 test "hints lead to three stars from any muddle" (number: u8, ends: List<(u8, u8)>) {
   set_time_limit(120s)
-  house = houses[number % houses.size]
+  house = sample_houses[number % sample_houses.size]
   size = house.joints.size
   var bracing =
     Bracing.with_braces(house, ends.map(((one, other)) => Bar(one % size, other % size)))

@@ -4,8 +4,7 @@
 import random
 import ./frame { Bar, Joint }
 import ./geometry { Point }
-import ./houses { houses }
-import ./samples { random_bracings }
+import ./samples { random_bracings, sample_houses }
 
 // These are in millimeters. The knock is small, since a frame that's only just rigid can have a
 // second shape close by, which it couldn't reach without stretching.
@@ -16,7 +15,7 @@ const rounds = 6
 
 test "a knocked gumdrop settles back home just if the rules say that it can't move" {
   set_time_limit(120s)
-  house = houses[each(0..houses.size)]
+  house = sample_houses[each(0..sample_houses.size)]
   bracings = random_bracings(house, 60)
   expect bracings.any(bracing => bracing.passes())
   for bracing in bracings {

@@ -1,8 +1,9 @@
 import test_tabs { BrowserTab, css, open_tab, wait }
 import vectors { vec2 }
-import ../playing { figures, gumdrop, pipe, point, spot_on }
+import ../playing { figures, gumdrop, open_house, pipe, point, spot_on }
 import ../rules/house { House, letter, name_of }
 import ../rules/houses { houses }
+import ../rules/samples { sample_houses }
 import ./pose { spot_of }
 
 with test_tabs
@@ -29,10 +30,10 @@ test "with less motion, the chapel is seen to lean when it has no prop" {
 
 test "with less motion, a house that lacks any one brace is shown sagging, in a still picture" {
   set_time_limit(240s)
-  house = houses[each(0..houses.size)]
+  house = sample_houses[each(0..sample_houses.size)]
   tab = open_tab("/")
   tab.set_reduced_motion(true)
-  tab.click(house.name)
+  open_house(tab, house.name)
   pipe(tab, house.recipe.map(name_of).join(" "))
   for missing in house.recipe {
     tab.press("g")

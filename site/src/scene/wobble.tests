@@ -2,7 +2,7 @@ import ../rules/bracing { Bracing }
 import ../rules/house { House, bars_named }
 import ../rules/houses { houses }
 import ../rules/referee { Referee, every_pair }
-import ../rules/samples { random_bracings }
+import ../rules/samples { random_bracings, sample_houses }
 
 fn Wobble.furthest_sag(self) -> F64 {
   var furthest = 0.0
@@ -29,7 +29,7 @@ fn Wobble.watch(edit self, support: Support, tug: Tug? = none) -> F64 {
 
 test "a house that lacks any one brace sags plainly, and no bar stretches by half a millimeter" {
   set_time_limit(120s)
-  house = houses[each(0..houses.size)]
+  house = sample_houses[each(0..sample_houses.size)]
   bare = Bracing(house).bare
   for missing in house.recipe {
     var wobble = Wobble(bare.with_bars(house.recipe.filter(brace => brace != missing)))
@@ -74,7 +74,7 @@ fn piped(name: Str, braces: Str) -> Bracing {
 
 test "however a motion is left free, the house sags, and only in ways that are free" {
   set_time_limit(120s)
-  for bracing in random_bracings(houses[each(0..houses.size)], 60) {
+  for bracing in random_bracings(sample_houses[each(0..sample_houses.size)], 60) {
     if not bracing.passes() { expect checked_sag(bracing) > 4.0 }
   }
 }
@@ -92,7 +92,7 @@ test "even the least sags that a long search found can be seen" {
 }
 
 test "a house that passes doesn't stir, even when it's tugged" {
-  house = houses[each(0..houses.size)]
+  house = sample_houses[each(0..sample_houses.size)]
   var wobble = Wobble(Bracing(house).bare.with_bars(house.recipe))
   wobble.nudge()
   furthest = wobble.watch(:let_go, tug: Tug { joint: 5, toward: vec2(0.0, 0.0) })
@@ -101,7 +101,7 @@ test "a house that passes doesn't stir, even when it's tugged" {
 
 // The test above only shows that the wobble pins what the rules call still. Here it isn't told.
 test "held by nothing but its bars and the snow, a house stands with its recipe, and not with less" {
-  house = houses[each(0..houses.size)]
+  house = sample_houses[each(0..sample_houses.size)]
   missing = each(0, 1)
   var wobble = unpinned(house, house.recipe[missing..])
   furthest = wobble.watch(:let_go)
@@ -118,7 +118,7 @@ pub fn unpinned(house: House, braces: [Bar]) -> Wobble {
 }
 
 test "a bare house that's been hauled about goes home once it's held" {
-  house = houses[each(0..houses.size)]
+  house = sample_houses[each(0..sample_houses.size)]
   var wobble = Wobble(Bracing(house).bare)
   _ = wobble.watch(:let_go, tug: Tug {
     joint: house.joints.size - 2,
@@ -140,7 +140,7 @@ fn Wobble.expect_in_view(edit self, seconds: Int) {
 
 test "however a house is piped, every gumdrop stays in view in every frame of its sag" {
   set_time_limit(240s)
-  house = houses[each(0..houses.size)]
+  house = sample_houses[each(0..sample_houses.size)]
   for at, bracing in random_bracings(house, 6) + [Bracing(house)] {
     var wobble = Wobble(bracing.freedom)
 
@@ -152,7 +152,7 @@ test "however a house is piped, every gumdrop stays in view in every frame of it
 
 test "a house that's been hauled to an edge is in view once the tug ends" {
   set_time_limit(120s)
-  house = houses[each(0..houses.size)]
+  house = sample_houses[each(0..sample_houses.size)]
   var wobble = Wobble(Bracing(house).bare)
   toward = each(vec2(-200.0, 300.0), vec2(1000.0, 300.0), vec2(400.0, -200.0), vec2(400.0, 900.0))
   wobble.advance(2.0, :let_go, tug: Tug { joint: house.joints.size - 2, toward })
