@@ -33,7 +33,7 @@ pub fn Tints.new(groups: [Group], is_decorated: Bool) -> Tints {
   var tinted = List<(Group, Tint)>()
   for group in groups {
     first = (group.bars[0].from + group.bars[0].to) % 4
-    choices = moving_tints[first..] + moving_tints[..first] + spare_tints
+    choices = moving_tints[first..] + moving_tints[..first] + spare_tints[..]
     unused = choices.first_where(choice => tinted.all(((_, used)) => used != choice))
     tinted.push((group, if group.is_set { set_tint } else { unused else choices[0] }))
   }

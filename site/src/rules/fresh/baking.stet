@@ -1,7 +1,7 @@
 // Turns a fresh house's name into the house.
 import ../house { House }
 import ./names { Kind, Name }
-import ./recipes { cheapest_recipe }
+import ./recipes { cheapest_recipe, is_enough }
 import ./seeds { seed_of }
 import ./sketches { sketch }
 
@@ -17,6 +17,7 @@ table story_of(kind: Kind) -> Str {
 // This reads nothing but the name, so everyone gets the same house.
 pub fn bake(name: Name) -> House {
   claim result.name == name.title()
+  claim is_enough(result.recipe, result)
   claim 10 <= result.bag - result.least_icing() <= 30
 
   bake_from(seed_of(name), name) else panic("a chosen seed makes no house")
@@ -25,6 +26,7 @@ pub fn bake(name: Name) -> House {
 // It's none if the seed's building can't be put up, or can't be made to stand.
 pub fn bake_from(seed: Int, name: Name) -> House? {
   claim if result is some(house) { house.name == name.title() }
+  claim if result is some(house) { is_enough(house.recipe, house) }
   claim if result is some(house) { 10 <= house.bag - house.least_icing() <= 30 }
 
   plan = try sketch(name.kind, seed)

@@ -6,9 +6,18 @@
 import ../bracing { Bracing }
 import ../frame { Bar }
 import ../house { House }
+import ../motion { is_rigid, motion_count }
+
+// These braces hold the house up, and there are no more of them than it has motions.
+pub spec fn is_enough(braces: [Bar], house: House) -> Bool {
+  is_rigid(house.joints, house.sticks + braces)
+    and braces.size == motion_count(house.joints, house.sticks)
+}
 
 // It's none if the bag doesn't hold enough for any.
 pub fn cheapest_recipe(house: House) -> List<Bar>? {
+  claim if result is some(braces) { is_enough(braces, house) }
+
   bare = Bracing(house)
   var choices = List<Bar>()
   for to in 0..house.joints.size {
@@ -21,6 +30,9 @@ pub fn cheapest_recipe(house: House) -> List<Bar>? {
 }
 
 fn cheapest_of(choices: [Bar], bare: Bracing, budget: Int) -> List<Bar>? {
+  proved require bare.braces.is_empty()
+  claim if result is some(braces) { is_enough(braces, bare.house) }
+
   braces = try cheapest_if_icing_could_cross(choices, bare)
   if cost_of(braces, bare.house) > budget { return none }
   crossed = braces.first_where(one => braces.any(other => bare.house.are_crossed(one, other)))
@@ -33,8 +45,14 @@ fn cheapest_of(choices: [Bar], bare: Bracing, budget: Int) -> List<Bar>? {
 }
 
 fn cheapest_if_icing_could_cross(choices: [Bar], bare: Bracing) -> List<Bar>? {
+  proved require bare.braces.is_empty()
+  claim if result is some(braces) { is_enough(braces, bare.house) }
+
   var freedom = bare.freedom, braces = List<Bar>()
   for brace in choices {
+    invariant freedom.joints == bare.house.joints and freedom.bars == bare.house.sticks + braces
+    invariant freedom.count() + braces.size == bare.freedom.count()
+
     if freedom.holds(brace) { continue }
     freedom = freedom.with_bar(brace)
     braces.push(brace)
