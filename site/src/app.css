@@ -17,7 +17,7 @@ header > :global(button:hover) { background: var(--dusk) }
 h1 { margin: 0 auto 0 0; color: inherit; font-size: clamp(1.4rem, 5vw, 2rem); font-style: italic; line-height: 1.1 }
 #total { display: flex; align-items: center; gap: 0.4rem; margin: 0 0.5rem; font-weight: 700; white-space: nowrap }
 main { display: grid; grid-template-columns: minmax(0, 1fr) var(--card-width); gap: 1rem }
-.houses { display: grid; grid-template-columns: minmax(0, 1fr) 9rem; gap: 0.4rem }
+.houses { display: grid; grid-template-columns: minmax(0, 1fr) 10rem; gap: 0.4rem }
 .stage { position: relative; overflow: hidden; border-radius: 18px; background: linear-gradient(transparent 30%, #e4e3f7 30%) }
 
 /* The advice is written in the snow at the foot of the picture. */

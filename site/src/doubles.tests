@@ -1,4 +1,4 @@
-import test_tabs { BrowserTab, css, open_tab, wait }
+import test_tabs { BoundingBox, BrowserTab, css, open_tab, wait }
 import ./playing {
   advice, bars_with, click_at, figures, follow_hints, open_house, pipe, point, text_of,
 }
@@ -125,7 +125,6 @@ test "a double click or tap on either end of a main button does just what one do
   }
 }
 
-// The oven is in the middle of the window, so the window's height decides what its buttons hide.
 test "a double click or tap that opens a house from the oven doesn't reach what the oven hid" {
   set_time_limit(240s)
   twins = Twins(each(false, true), "The Sliding Roof", "")
@@ -134,21 +133,29 @@ test "a double click or tap that opens a house from the oven doesn't reach what 
     follow_hints(tab)
   })
 
-  for (button, width, height, hidden) in [
-    ("Open", 390, 1120, css(".main")),
-    ("Palace No. 8", 390, 950, css(".main")),
-    ("Open", 800, 800, css("#board")),
-    ("Palace No. 8", 800, 700, css("#board")),
-  ] {
-    twins.both(tab => {
-      tab.resize(width, height)
-      tab.press_in("Fresh from the oven", "enter")
-      tab.type(css("#oven-number"), "8")
-      expect tab.bounding_box(button).overlaps(tab.bounding_box(hidden))
-    })
+  for (width, hidden) in [(390, css(".main")), (800, css("#board"))] {
+    for button in ["Open", "Palace No. 8"] {
+      twins.both(tab => {
+        tab.press_in("Fresh from the oven", "enter")
+        tab.type(css("#oven-number"), "8")
+        bring_over(tab, button, hidden, width)
+      })
 
-    twins.expect_alike(button, 0.5, 0.5)
+      twins.expect_alike(button, 0.5, 0.5)
+    }
   }
+}
+
+// The oven is in the middle of the window, so the window's height decides what its buttons hide.
+fn bring_over(tab: BrowserTab, button: Str, hidden: Str, width: Int) {
+  for height in 700..1400 by 50 {
+    tab.resize(width, height)
+    box = tab.bounding_box(button)
+    middle = BoundingBox { ..box, y: box.y + box.height / 2.0 - 1.0, height: 2.0 }
+    if middle.overlaps(tab.bounding_box(hidden)) { return }
+  }
+
+  panic("the button never hides that")
 }
 
 test "a double click or tap on the oven opens it, and does no more" {
