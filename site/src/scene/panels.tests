@@ -1,12 +1,12 @@
 // The rules keep a brace's middle line off the windows. This holds all that's drawn to that.
 import test_tabs { BoundingBox, BrowserTab, css, open_tab }
 import vectors { vec2 }
-import ../playing { boxes_of, figures, pipe }
+import ../playing { boxes_of, figures, open_house, pipe }
 import ../rules/frame { Bar }
 import ../rules/house { name_of }
 import ../rules/houses { houses }
 import ../rules/referee { Referee }
-import ../rules/samples { bar, random_bracings }
+import ../rules/samples { bar, random_bracings, sample_houses }
 import ./pose { Spot }
 
 with test_tabs
@@ -46,7 +46,7 @@ fn expect_clear(panes: [Pane], house: House, brace: Bar) {
 fn still_tab(house: House) -> BrowserTab {
   tab = open_tab("/")
   tab.set_reduced_motion(true)
-  tab.click(house.name)
+  open_house(tab, house.name)
   tab
 }
 
@@ -60,7 +60,7 @@ test "LR in the keep is accepted, and isn't drawn over a window's corner" {
 
 test "no brace that's allowed reaches a window as it's drawn, and nor does a tag" {
   set_time_limit(240s)
-  house = houses[each(0..houses.size)]
+  house = sample_houses[each(0..sample_houses.size)]
   tab = still_tab(house)
   panes = panes_on(tab)
   for brace in (Referee { house }).legal_braces() { expect_clear(panes, house, brace) }

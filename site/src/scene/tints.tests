@@ -33,8 +33,8 @@ test "that holds in every fresh house too" {
 }
 
 test "a palace with more than seven groups that move has a tint for each" {
-  (number, braces, groups) = each((12, "NP CM KM LM PR KP", 8), (65, "IM BM JM IO OP QR", 9))
+  (number, braces) = each((60, "LQ BM JM IM JP"), (150, "LQ NT DT GO JL NR QR"))
   bracing = Bracing.with_braces(bake(Name { kind: :palace, number }), bars_named(braces))
-  expect rigid_groups(bracing.freedom).count(group => not group.is_set) == groups
+  expect rigid_groups(bracing.freedom).count(group => not group.is_set) == 8
   expect_true_tints(bracing)
 }

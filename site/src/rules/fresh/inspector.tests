@@ -1,7 +1,8 @@
 // Says what's wrong with a building, going by the ticket and not by the code that sketched it.
 import ../../scene/pose { Pose, spot_of }
+import ../geometry { Point }
 import ../house { House, Opening, Shape }
-import ../referee { Referee, do_touch, line_of }
+import ../referee { Line, Referee, do_touch, line_of }
 import ./names { Kind }
 
 pub type Fault =
@@ -14,6 +15,7 @@ pub type Fault =
   | panels_overlap
   | part_missing
   | window_astray
+  | icing_grazes_a_window
 
 pub fn fault_in(kind: Kind, house: House) -> Fault? {
   pose = Pose.at_rest(house.joints)
@@ -41,6 +43,10 @@ pub fn fault_in(kind: Kind, house: House) -> Fault? {
 
   if not has_every_part(house) { return :part_missing }
   if not house.windows.all(window => is_well_placed(window, house, pose)) { return :window_astray }
+  for brace in (Referee { house: House { ..copy house, bag: 1000 } }).legal_braces() {
+    if house.windows.any(window => grazes(line_of(house, brace), window)) { return :icing_grazes_a_window }
+  }
+
   none
 }
 
@@ -97,6 +103,15 @@ fn is_well_placed(window: Opening, house: House, pose: Pose) -> Bool {
   house.panels.count(panel => pose.surrounds(panel.corners, spot_of(window.center))) == 1
     and not house.sticks.any(stick => line_of(house, stick).covers(wider))
     and house.windows.count(other => do_overlap(window, other)) == 1
+}
+
+// Icing is drawn 13 mm wide, and the 4 mm frame of a window is centered 7 mm inside its edge.
+fn grazes(line: Line, window: Opening) -> Bool {
+  (center, across, down) = (window.center, window.half_width - 7, window.half_height - 7)
+  if window.shape == :round { return line.distance_to(center) < F64(across) + 8.6 }
+  [center.x - across, center.x + across].any(
+    x => [center.y - down, center.y + down].any(y => line.distance_to(Point { x, y }) < 8.6)
+  )
 }
 
 fn do_overlap(one: Opening, other: Opening) -> Bool {
