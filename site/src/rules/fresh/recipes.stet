@@ -26,27 +26,28 @@ pub fn cheapest_recipe(house: House) -> List<Bar>? {
     }
   }
 
-  cheapest_of(choices.sorted_by(brace => house.cost(brace)), bare, house.bag)
+  // The cheapest lead is always followed first, so the first with no crossing can't be beaten.
+  var leads: List<Lead> = [try lead_from(choices.sorted_by(brace => house.cost(brace)), bare)]
+  loop {
+    invariant every lead in leads { is_enough(lead.braces, house) }
+
+    at = try leads.find_where(lead => leads.all(other => lead.cost <= other.cost))
+    Lead { choices: left, braces, .. } = leads.remove(at)
+    crossed = braces.first_where(one => braces.any(other => house.are_crossed(one, other)))
+      else return braces
+    keeping = left.filter(brace => not house.are_crossed(crossed, brace))
+    if lead_from(keeping, bare) is some(lead) { leads.insert(at, lead) }
+    dropping = left.filter(brace => brace != crossed)
+    if lead_from(dropping, bare) is some(lead) { leads.insert(at, lead) }
+  }
 }
 
-fn cheapest_of(choices: [Bar], bare: Bracing, budget: Int) -> List<Bar>? {
-  proved require bare.braces.is_empty()
-  claim if result is some(braces) { is_enough(braces, bare.house) }
+// Some braces to choose from, cheapest first, and the best of them if icing could cross.
+data Lead { choices: List<Bar>, braces: List<Bar>, cost: Int }
 
-  braces = try cheapest_if_icing_could_cross(choices, bare)
-  if cost_of(braces, bare.house) > budget { return none }
-  crossed = braces.first_where(one => braces.any(other => bare.house.are_crossed(one, other)))
-    else return braces
-  first = cheapest_of(choices.filter(brace => brace != crossed), bare, budget)
-  to_beat = if first is some(found) { cost_of(found, bare.house) - 1 } else { budget }
-  second =
-    cheapest_of(choices.filter(brace => not bare.house.are_crossed(crossed, brace)), bare, to_beat)
-  if second is none { first } else { second }
-}
-
-fn cheapest_if_icing_could_cross(choices: [Bar], bare: Bracing) -> List<Bar>? {
+fn lead_from(take choices: List<Bar>, bare: Bracing) -> Lead? {
   proved require bare.braces.is_empty()
-  claim if result is some(braces) { is_enough(braces, bare.house) }
+  claim if result is some(lead) { is_enough(lead.braces, bare.house) }
 
   var freedom = bare.freedom, braces = List<Bar>()
   for brace in choices {
@@ -58,7 +59,7 @@ fn cheapest_if_icing_could_cross(choices: [Bar], bare: Bracing) -> List<Bar>? {
     braces.push(brace)
   }
 
-  if freedom.count() == 0 { braces } else { none }
+  cost = braces.sum(brace => bare.house.cost(brace))
+  if freedom.count() > 0 or cost > bare.house.bag { return none }
+  Lead { choices, braces, cost }
 }
-
-fn cost_of(braces: [Bar], house: House) -> Int { braces.sum(brace => house.cost(brace)) }
