@@ -1,6 +1,7 @@
 import test_tabs { BrowserTab, css, open_tab, wait }
-import ./playing { pipe }
+import ./playing { advice, follow_hints, open_house, pipe, text_of }
 import ./rules/house { name_of }
+import ./rules/houses { houses }
 import ./rules/samples { sample_houses }
 
 with test_tabs
@@ -49,4 +50,21 @@ test "on a phone, a house that's opened from the oven is brought into view" {
   button = tab.bounding_box("Let go")
   expect tab.bounding_box(css("#board")).y > -1.0 and button.y + button.height <= 800.0
   expect not tab.overflows_horizontally(css("html"))
+}
+
+test "with the village done, a fresh house gets the usual verdict, and fits the first screen" {
+  set_time_limit(120s)
+  tab = open_tab("/")
+  tab.resize(390, 800)
+  attempts = houses.map(house => "\"{house.name}\":\{\"best_stars\":3}").join(",")
+  tab.store(:local, "icing-holds-it-up", `{"attempts":{` + attempts + "}}")
+  tab.reload()
+  open_house(tab, "Cottage No. 1")
+  follow_hints(tab)
+  tab.press("g")
+  expect advice(tab) == "It stands, on the least icing possible. Three stars!"
+  expect text_of(tab, "#total, #fresh-total") == "36 of 36 stars | 3 fresh stars"
+  tab.scroll_by(css(".recipe"), 0.0, -800.0)
+  wait(1s)
+  expect_first_screen(tab)
 }
