@@ -63,6 +63,7 @@ pub fn Bracing.with_braces(house: House, braces: [Bar]) -> Bracing {
 
   var bracing = Bracing(house)
   for at, brace in braces {
+    // While the braces are legal, none has been refused.
     invariant if are_legal { bracing.braces == braces[..at] }
 
     if brace.to < house.joints.size {
