@@ -44,7 +44,9 @@ pub fn fault_in(kind: Kind, house: House) -> Fault? {
   if not has_every_part(house) { return :part_missing }
   if not house.windows.all(window => is_well_placed(window, house, pose)) { return :window_astray }
   for brace in (Referee { house: House { ..copy house, bag: 1000 } }).legal_braces() {
-    if house.windows.any(window => grazes(line_of(house, brace), window)) { return :icing_grazes_a_window }
+    if house.windows.any(window => grazes(line_of(house, brace), window)) {
+      return :icing_grazes_a_window
+    }
   }
 
   none

@@ -1,5 +1,6 @@
 // The seed of each fresh house, by its number. choosing.tests has the search that found them, which
-// takes a quarter of an hour. People have saved and shared these houses, so they're never to change.
+// takes a quarter of an hour. People have saved and shared these houses, so they're never to
+// change.
 import ./names { Name, last_number }
 
 pub fn seed_of(name: Name) -> Int {
