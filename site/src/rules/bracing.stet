@@ -209,6 +209,37 @@ pub fn Bracing.pipe(edit self, brace: Bar) fails Refusal {
   @freedom = @freedom.with_bar(brace)
 }
 
+pub fn Bracing.crossed_by(self, brace: Bar) -> List<Bar> {
+  @braces.filter(other => @house.are_crossed(other, brace))
+}
+
+fn Bracing.clear_of(self, brace: Bar) -> List<Bar> {
+  @braces.filter(other => not @house.are_crossed(other, brace))
+}
+
+// Icing is in a swap's way only if the house would have more free motions for the swap.
+pub fn Bracing.swap_refusal(self, brace: Bar) -> Refusal? {
+  require brace.to < @house.joints.size
+
+  refusal = @refusal(brace)
+  if refusal is not some(:icing_in_way(_)) { return refusal }
+  swapped = @clear_of(brace) + [brace]
+  if swapped.sum(other => @house.cost(other)) > @house.bag { return :bag_too_low }
+  if @bare.with_bars(swapped).count() > @free_motions() { refusal } else { none }
+}
+
+// Pipes a brace in place of any that it crosses, as a player does.
+pub fn Bracing.swap_in(edit self, brace: Bar) fails Refusal {
+  if @swap_refusal(brace) is some(refusal) { fail refusal }
+  kept = @clear_of(brace)
+  if kept.size < @braces.size {
+    @freedom = @bare.with_bars(kept)
+    @braces = kept
+  }
+
+  @pipe(brace)
+}
+
 pub fn Bracing.nibble(edit self, at: Size) {
   require at < @braces.size
   claim @house == old @house and @braces == (old @braces).without(at)

@@ -81,3 +81,51 @@ test "the referee agrees on the count, the wasted braces and what moves" (picks:
   moving = referee.moving_joints()
   for joint in 0..house.joints.size { expect bracing.freedom.can_move(joint) == moving.has(joint) }
 }
+
+test "a swap takes just what it crosses, which helps to pay for it" {
+  var bracing = cottage_with("AE DH FH")
+  bracing.swap_in(bar("BD"))
+  expect bracing.braces == bars_named("DH FH BD") and bracing.icing_left() == 0
+}
+
+test "a swap that's refused says why, and takes nothing" {
+  for (braces, brace, reason) in [
+    ("AF", "CE", Refusal.window_in_way(0)),
+    ("AF", "BE", Refusal.on_a_stick),
+    ("BG", "DF", Refusal.gumdrop_in_way(4)),
+    ("AE DH FH", "FG", Refusal.bag_too_low),
+  ] {
+    var bracing = cottage_with(braces)
+    expect bracing.crossed_by(bar(brace)).size == 1
+    expect bracing.swap_in(bar(brace)) fails reason
+    expect bracing == cottage_with(braces)
+  }
+}
+
+test "a swap that would raise the count is refused, though nibbling first makes way for it" {
+  var bracing = cottage_with("AE DH")
+  expect bracing.swap_in(bar("BG")) fails Refusal.icing_in_way(bar("AE"))
+  expect bracing == cottage_with("AE DH")
+  for _ in 0..2 { bracing.nibble(0) }
+  bracing.swap_in(bar("BG"))
+  expect bracing.free_motions() == 1
+}
+
+test "from any icing, a player may pipe just what the referee allows, with its result" (
+  picks: List<u8>,
+) {
+  set_time_limit(120s)
+  house = sample_houses[each(0..sample_houses.size)]
+  referee = Referee.picking(house, picks)
+  before = Bracing.with_braces(house, referee.braces)
+  for brace in every_pair(house) {
+    var bracing = copy before
+    bracing.swap_in(brace) catch _ {
+      expect referee.after_piping(brace) is none and bracing == before
+      continue
+    }
+
+    after = referee.after_piping(brace) else panic("the referee refuses that")
+    expect bracing.braces == after.braces and bracing.free_motions() == after.free_motions()
+  }
+}

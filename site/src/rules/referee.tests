@@ -37,6 +37,24 @@ pub fn Referee.legal_braces(self) -> List<Bar> {
   every_pair(@house).filter(brace => @allows(brace))
 }
 
+pub fn Referee.crossed_by(self, brace: Bar) -> List<Bar> {
+  @braces.filter(other => do_touch(@house, other, brace))
+}
+
+// The house once a player has piped this brace in place of any that it crosses, if they may.
+pub fn Referee.after_piping(self, brace: Bar) -> Referee? {
+  var nibbled = copy self
+  for other in @crossed_by(brace) { nibbled = nibbled.without(other) }
+  if not nibbled.allows(brace) { return none }
+  after = nibbled.with_brace(brace)
+  if after.free_motions() > @free_motions() { none } else { after }
+}
+
+pub fn Referee.legal_swaps(self) -> List<Bar> {
+  every_pair(@house)
+    .filter(brace => not @crossed_by(brace).is_empty() and @after_piping(brace) is not none)
+}
+
 pub fn Referee.icing_used(self) -> Int { @braces.sum(brace => icing_for(@house, brace)) }
 
 pub fn Referee.with_brace(self, brace: Bar) -> Referee {
