@@ -41,7 +41,6 @@ test "a brace that's refused says why, and costs nothing" {
   tab = open_tab("/")
   pipe(tab, "AD")
   for (brace, reason) in [
-    ("BC", "That would cross brace AD."),
     ("DA", "You've already piped that one."),
     ("CD", "There's already a stick there."),
     ("AB", "Icing can't cover a door."),

@@ -6,7 +6,7 @@ with test_tabs
 test "undo and redo step through piping, nibbling and starting over, but not refusals" {
   tab = open_tab("/")
   expect tab.is_disabled("Undo") and tab.is_disabled("Start over")
-  pipe(tab, "AD CF BC")
+  pipe(tab, "AD CF AE")
   tab.press_in("Nibble brace AD", "enter")
   tab.click("Start over")
   tab.press("s")

@@ -41,7 +41,7 @@ pub fn Draft.to_save(self) -> Icing {
 
 pub fn Draft.pipe(edit self, brace: Bar) fails Refusal {
   var bracing = @now.bracing
-  bracing.pipe(brace)
+  bracing.swap_in(brace)
   @step_to(Stage { bracing })
 }
 

@@ -72,12 +72,14 @@ pub fn open(chosen: HouseId) {
 }
 
 pub fn pipe(brace: Bar) {
+  crossed = @bracing.crossed_by(brace)
   @draft.pipe(brace) catch refusal {
     @news = :refused(brace, refusal)
     return
   }
 
   show_new_icing()
+  if not crossed.is_empty() { @news = :swapped(crossed, brace) }
 }
 
 // A house that has been let go stays that way, so a nibble can bring it down, or earn it a star.

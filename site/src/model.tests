@@ -17,6 +17,8 @@ table Move     | weight: Size {
   pipe_legal   | 2
   pipe_wasted  | 3
   pipe_recipe  | 7
+  pipe_across  | 2
+  swap         | 3
   nibble       | 3
   let_go       | 4
   undo         | 2
@@ -74,14 +76,15 @@ fn game_for(number: Size) -> List<(Move, Int)> {
   var moves = sample_houses[number].recipe.map(_ => Move.pipe_recipe)
   moves.extend([:let_go, :pipe_wasted, :let_go, :nibble, :nibble])
   deck = Move.all.flat_map(move => List.filled(move.weight, move))
-  for _ in 0..50 { moves.push(deck[dice.below(deck.size)]) }
+  for _ in 0..60 { moves.push(deck[dice.below(deck.size)]) }
   moves.map(move => (move, Int(dice.below(1000))))
 }
 
 fn Model.play(edit self, move: Move, pick: Int, tab: BrowserTab) {
   choices = @choices_for(move)
   match move {
-    :pipe_any | :pipe_legal | :pipe_wasted | :pipe_recipe => if choices.size > 0 {
+    :pipe_any | :pipe_legal | :pipe_wasted | :pipe_recipe | :pipe_across | :swap => if choices.size
+        > 0 {
       @pipe(choices[pick % choices.size], tab)
     }
     :nibble => if choices.size > 0 { @nibble(choices[pick % choices.size], tab) }
@@ -128,6 +131,8 @@ fn Model.choices_for(self, move: Move) -> List<Bar> {
     :pipe_wasted =>
       @now().legal_braces().filter(brace => @now().with_brace(brace).wasted().has(brace))
     :pipe_recipe => @now().house.recipe.filter(brace => @now().allows(brace))
+    :pipe_across => every_pair(@now().house).filter(brace => @now().crossed_by(brace).size > 0)
+    :swap => @now().legal_swaps()
     :nibble => @now().braces
     else => []
   }
@@ -138,9 +143,19 @@ fn Model.pipe(edit self, brace: Bar, tab: BrowserTab) {
   pipe(tab, name_of(brace))
   expect count_on(tab) <= count_before
   @is_let_go = false
-  if @now().allows(brace) {
-    @change_to(@now().with_brace(brace).braces)
+  crossed = @now().crossed_by(brace)
+  after = @now().after_piping(brace) else {
+    expect advice(tab).starts_with("That swap would leave more free motions.")
+      == @now().cleared_for(brace).allows(brace)
+    return
+  }
+
+  @change_to(after.braces)
+  if crossed.is_empty() {
     expect advice(tab) == ruling_of(@now(), false)
+  } else {
+    expect advice(tab).replace(" and ", ", ")
+      == "Swapped {crossed.map(name_of).join(", ")} for brace {name_of(brace)}."
   }
 }
 

@@ -12,6 +12,7 @@ with test_tabs
 
 table Move     | weight: Size {
   pipe         | 6
+  swap         | 4
   nibble       | 2
   start_over   | 3
   undo         | 5
@@ -30,7 +31,7 @@ test "each tab shows what the others piped, and no move or Undo takes away more 
   deck = Move.all.flat_map(move => List.filled(move.weight, move))
   var village = [Snapshot {}, Snapshot {}], mover = 0
   var players = List.filled_by(3, _ => Player { tab: open_tab("/") })
-  for _ in 0..120 {
+  for _ in 0..140 {
     // A tab makes several moves in a row, so that it has steps to lose.
     if dice.below(3) == 0 { mover = dice.below(players.size) }
     number = players[mover].number
@@ -75,11 +76,12 @@ fn Player.play(edit self, move: Move, pick: Int, edit village: [Snapshot]) {
 
 fn Player.change_icing(edit self, move: Move, pick: Int, edit now: Snapshot) {
   house = Referee { house: houses[@number], braces: copy now.braces }
-  legal = house.legal_braces()
+  legal = if move == :swap { house.legal_swaps() } else { house.legal_braces() }
   match move {
-    :pipe if legal.size > 0 => {
+    :pipe | :swap if legal.size > 0 => {
       brace = legal[pick % legal.size]
-      @steps[@number].change(edit now, house.with_brace(brace).braces)
+      after = house.after_piping(brace) else panic("that brace is legal")
+      @steps[@number].change(edit now, after.braces)
       pipe(@tab, name_of(brace))
     }
     :nibble if house.braces.size > 0 => {

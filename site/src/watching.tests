@@ -75,6 +75,7 @@ fn expect_verdict(tab: BrowserTab, referee: Referee) {
 
   // The advice may be about something else, such as a refusal or a hint.
   said = advice(tab)
+  if said.starts_with("That swap would") { return }
   if ["It s", "Nothing", "motion", "red brace", "stops nothing"].any(
     words => said.contains(words)
   ) {

@@ -12,6 +12,7 @@ pub const finale = "Every window in the village is lit, and not a drop was waste
 pub type News =
   | quiet
   | refused(Bar, Refusal)
+  | swapped(List<Bar>, Bar)
   | nibbled(Bar)
   | let_go
   | hint(Hint)
@@ -21,6 +22,7 @@ pub type News =
 pub fn about(news: News, bracing: Bracing, wasted: [Bar]) -> Text {
   match news {
     :refused(brace, refusal) => why_not(brace, refusal, bracing)
+    :swapped(crossed, brace) => "Swapped {listed(crossed)} for brace {name_of(brace)}."
     :nibbled(brace) => "Yum. That's {bracing.house.cost(brace)} cm back in the bag."
     :let_go => verdict(bracing)
     :hint(:pipe(brace)) => "Try a brace from {letter(brace.from)} to {letter(brace.to)}."
@@ -34,8 +36,17 @@ pub fn about(news: News, bracing: Bracing, wasted: [Bar]) -> Text {
 }
 
 pub fn about_planned(brace: Bar, bracing: Bracing) -> Text {
-  if bracing.refusal(brace) is some(refusal) { return why_not(brace, refusal, bracing) }
-  "Brace {name_of(brace)} takes {bracing.house.cost(brace)} cm of icing."
+  if bracing.swap_refusal(brace) is some(refusal) { return why_not(brace, refusal, bracing) }
+  crossed = bracing.crossed_by(brace)
+  instead = if crossed.is_empty() { "" } else { ", in place of {listed(crossed)}" }
+  "Brace {name_of(brace)} takes {bracing.house.cost(brace)} cm of icing{instead}."
+}
+
+// As in "AD, CF and DE".
+fn listed(braces: [Bar]) -> Text {
+  names = braces.map(name_of)
+  if names.size < 2 { return names.join("") }
+  "{names[..names.size - 1].join(", ")} and {names[names.size - 1]}"
 }
 
 // Braces that do one job are each wasted, but only while the others are there.
@@ -65,15 +76,19 @@ fn while_held(bracing: Bracing) -> Text {
 }
 
 fn why_not(brace: Bar, refusal: Refusal, bracing: Bracing) -> Text {
+  crossed = bracing.crossed_by(brace)
   match refusal {
     :one_gumdrop => "A brace needs two gumdrops."
     :on_a_stick => "There's already a stick there."
     :already_piped => "You've already piped that one."
     :window_in_way(at) => "Icing can't cover a {noun_for(bracing.house.windows[at].shape)}."
     :gumdrop_in_way(joint) => "Gumdrop {letter(joint)} is in the way."
-    :icing_in_way(other) => "That would cross brace {name_of(other)}."
-    :bag_too_low =>
-      "That takes {bracing.house.cost(brace)} cm, and the bag has {bracing.icing_left()} cm left."
+    :icing_in_way(_) => "That swap would leave more free motions. Nibble {listed(crossed)} first."
+    :bag_too_low => {
+      back = crossed.sum(other => bracing.house.cost(other))
+      refund = if crossed.is_empty() { "" } else { ", with only {back} cm back from {listed(crossed)}" }
+      "That takes {bracing.house.cost(brace)} cm, and the bag has {bracing.icing_left()} cm left{refund}."
+    }
   }
 }
 

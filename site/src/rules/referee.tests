@@ -41,12 +41,15 @@ pub fn Referee.crossed_by(self, brace: Bar) -> List<Bar> {
   @braces.filter(other => do_touch(@house, other, brace))
 }
 
+pub fn Referee.cleared_for(self, brace: Bar) -> Referee {
+  Referee { house: copy @house, braces: @braces.filter(other => not do_touch(@house, other, brace)) }
+}
+
 // The house once a player has piped this brace in place of any that it crosses, if they may.
 pub fn Referee.after_piping(self, brace: Bar) -> Referee? {
-  var nibbled = copy self
-  for other in @crossed_by(brace) { nibbled = nibbled.without(other) }
-  if not nibbled.allows(brace) { return none }
-  after = nibbled.with_brace(brace)
+  cleared = @cleared_for(brace)
+  if not cleared.allows(brace) { return none }
+  after = cleared.with_brace(brace)
   if after.free_motions() > @free_motions() { none } else { after }
 }
 

@@ -21,10 +21,18 @@ live tints = Tints(game.groups, game.stands and game.wasted.is_empty())
 
 // What's wrong with the brace that's about to be piped.
 live objection: Refusal? = if touch.hand.planned() is some(brace) {
-  game.bracing.refusal(brace)
+  game.bracing.swap_refusal(brace)
 } else {
   none
 }
+
+// Judging a swap works the motions out again, so it's done once for each anchor, and not at each
+// frame or each move of the pointer.
+live anchor = touch.hand.anchor
+live reachable: List<Bool> = List.filled_by(
+  @house.joints.size,
+  joint => @anchor is some(start) and game.bracing.swap_refusal(Bar(start, joint)) is none,
+)
 
 pub view Board() {
   live window_in_way: Size? = if @objection is some(:window_in_way(at)) { at } else { none }
@@ -82,7 +90,7 @@ view Braces() {
 
 view Gumdrops() {
   for at, joint in @house.joints key at {
-    is_anchor = touch.hand.anchor == at
+    is_anchor = @anchor == at
     is_loose = game.marked_loose.has(Size(at))
     state = if is_loose { ", loose" } else { "" }
     <Control thing={:gumdrop(at)} label="Gumdrop {letter(at)}{state}" is_pressed={is_anchor}>
@@ -98,16 +106,14 @@ view Gumdrops() {
 }
 
 fn ring_for(joint: Size) -> Ring {
-  anchor = touch.hand.anchor
-    else return if touch.hand.over == :gumdrop(joint) { :chosen } else { :bare }
-  if joint == anchor { return :chosen }
+  start = @anchor else return if touch.hand.over == :gumdrop(joint) { :chosen } else { :bare }
+  if joint == start { return :chosen }
   if @objection == :gumdrop_in_way(joint) { return :blocking }
-  if game.bracing.refusal(Bar(anchor, joint)) is none { :reachable } else { :bare }
+  if @reachable[joint] { :reachable } else { :bare }
 }
 
 view Piping() {
-  anchor = touch.hand.anchor else return
-  start = game.pose.spots[anchor]
+  start = game.pose.spots[@anchor else return]
   end = if touch.hand.over is :gumdrop(joint) {
     game.pose.spots[joint]
   } else {
