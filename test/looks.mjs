@@ -11,6 +11,7 @@ const pictures = takePictures({
   firm: `pipe(tab, "AD")`,
   firmUnfocused: `tab.focus("Hint")`,
   firmAD: `tab.press_in("Nibble brace AD", "escape")`,
+  aimedAtC: `pipe(tab, "B"); point(tab, 227.0, 342.0)`,
   mill: `tab.click("Sugar Mill")`,
   fir: `tab.click("The Tall Fir")`,
   keep: `tab.click("Marzipan Keep")`,
@@ -99,4 +100,14 @@ test("the focus on a brace is plain all along both its sides, and nowhere else",
     // A window is drawn over it near A.
     if (along > 130 && along < length - 130) assert(plainSides.has(-1) && plainSides.has(1), `at ${along}`)
   }
+})
+
+test("the icing that a swap would take is plainly marked, and the icing that would stay isn't", () => {
+  const changeAlong = (x, y, endX, endY) => Array.from({ length: 40 }, (_, step) => {
+    const share = 0.65 + step / 200, spot = [x + share * (endX - x), y + share * (endY - y)]
+    return distance(pictures.firmUnfocused.onBoard(...spot), pictures.aimedAtC.onBoard(...spot))
+  })
+
+  assert(Math.min(...changeAlong(229, 556, 574, 328)) > 100, "AD isn't marked")
+  assert(Math.max(...changeAlong(227, 342, 487, 173)) < 10, "CF is marked")
 })

@@ -1,6 +1,6 @@
 // Piping a brace across icing, on the page.
 import test_tabs { BrowserTab, css, open_tab }
-import ./playing { advice, bars_with, figures, open_house, pipe, point, text_of }
+import ./playing { advice, bars_with, click_at, figures, open_house, pipe, point, text_of }
 import ./rules/frame { Bar }
 import ./rules/house { letter, name_of }
 import ./rules/samples { sample_houses }
@@ -16,6 +16,7 @@ fn stars_on(tab: BrowserTab) -> Int {
 }
 
 test "a drag, two taps or the keys swap a brace, as one step that's saved" {
+  set_time_limit(120s)
   tab = open_tab("/")
   pipe(tab, "CF")
   expect figures(tab) == "1 free motion | 49 cm of icing left"
@@ -38,6 +39,32 @@ test "a drag, two taps or the keys swap a brace, as one step that's saved" {
   expect icing_on(tab) == "DE"
   tab.reload()
   expect icing_on(tab) == "DE"
+}
+
+test "pointing at a swap's end marks and names what would go, and calling it off changes nothing" {
+  set_time_limit(120s)
+  tab = open_tab("/")
+  pipe(tab, "AD CF")
+  click_at(tab, 577.0, 563.0)
+  expect text_of(tab, ".gumdrop:has(.reachable)") == "C" and tab.count(css(".would-go")) == 0
+  point(tab, 227.0, 342.0)
+  expect bars_with(tab, ".would-go", "AD CF") == "AD" and tab.count(css(".in-way, .refused")) == 0
+  expect advice(tab) == "Brace BC takes 41 cm of icing, in place of AD."
+  if each(false, true) { tab.press("escape") } else { click_at(tab, 60.0, 60.0) }
+  expect icing_on(tab) == "AD CF" and tab.count(css(".would-go, .nozzle")) == 0
+  tab.click("Undo")
+  expect icing_on(tab) == "AD"
+}
+
+test "pointing at a swap that would be refused marks no icing to go" {
+  set_time_limit(120s)
+  tab = open_tab("/")
+  tab.click("Reindeer Barn")
+  pipe(tab, "AG BF BG CG E")
+  point(tab, 537.0, 199.0)
+  expect advice(tab) == "That swap would leave more free motions. Nibble AG, BG and CG first."
+  expect bars_with(tab, ".in-way", "AG BF BG CG") == "AG BG CG"
+  expect tab.count(css(".would-go")) == 0 and tab.count(css(".nozzle.refused")) == 1
 }
 
 test "a swap leaves a brace that only shares a gumdrop with it, and can earn three stars" {

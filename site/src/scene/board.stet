@@ -26,6 +26,13 @@ live objection: Refusal? = if touch.hand.planned() is some(brace) {
   none
 }
 
+// The icing that it would take the place of, if there's no objection.
+live crossed: List<Bar> = if touch.hand.planned() is some(brace) {
+  game.bracing.crossed_by(brace)
+} else {
+  []
+}
+
 // Judging a swap works the motions out again, so it's done once for each anchor, and not at each
 // frame or each move of the pointer.
 live anchor = touch.hand.anchor
@@ -82,7 +89,8 @@ view Braces() {
         pose={game.pose}
         is_wasted={is_wasted}
         is_pointed_at={touch.hand.over == :brace(brace)}
-        is_in_way={@objection == :icing_in_way(brace)}
+        is_in_way={@crossed.has(brace) and @objection is some(:icing_in_way(_))}
+        would_go={@crossed.has(brace) and @objection is none}
       />
     </Control>
   }

@@ -16,6 +16,11 @@ polyline { fill: none; stroke-linecap: round }
 .tag rect { fill: var(--cream); stroke: var(--cherry); stroke-width: 3 }
 .in-way { stroke: #ff7686 }
 
+/* Icing that a swap would take is broken into gold pieces, whether it was white or red. */
+.would-go .shade { stroke: var(--night); stroke-width: 19 }
+.would-go .ribbon { stroke: var(--gold); stroke-width: 11; stroke-dasharray: 14 10; stroke-linecap: butt }
+.would-go .beads { display: none }
+
 .flavor-0 { --flavor: #ff6b7d }
 .flavor-1 { --flavor: #7fd65c }
 .flavor-2 { --flavor: #ffd23f }

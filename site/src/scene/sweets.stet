@@ -22,6 +22,7 @@ pub view Brace(
   is_wasted: Bool,
   is_pointed_at: Bool,
   is_in_way: Bool,
+  would_go: Bool,
 ) {
   line = pose.line(bar)
 
@@ -30,6 +31,7 @@ pub view Brace(
     class.wasted={is_wasted}
     class.pointed-at={is_pointed_at}
     class.in-way={is_in_way}
+    class.would-go={would_go}
     data-bar={name_of(bar)}
   >
     <polyline class="shade" points={line}/>
