@@ -56,6 +56,19 @@ test "pointing at a swap's end marks and names what would go, and calling it off
   expect icing_on(tab) == "AD"
 }
 
+test "Tab to a swap's end shows what would go, until the focus moves on or Enter takes it" {
+  tab = open_tab("/")
+  pipe(tab, "AD CF B")
+  tab.press("tab")
+  expect tab.is_focused("Gumdrop C") and bars_with(tab, ".would-go", "AD CF") == "AD"
+  expect advice(tab) == "Brace BC takes 41 cm of icing, in place of AD."
+  tab.press("tab")
+  expect advice(tab) == "Finish the brace on any gumdrop with a dashed ring."
+  expect icing_on(tab) == "AD CF" and tab.count(css(".would-go")) == 0
+  for key in ["shift+tab", "enter"] { tab.press(key) }
+  expect icing_on(tab) == "CF BC" and tab.count(css(".would-go, .nozzle")) == 0
+}
+
 test "pointing at a swap that would be refused marks no icing to go" {
   set_time_limit(120s)
   tab = open_tab("/")

@@ -141,6 +141,8 @@ view Control(thing: Thing, label: Str, is_pressed: Bool? = none, children: view(
     tabindex="0"
     aria-label={label}
     aria-pressed={is_pressed}
+    on.focus={touch.focus(thing)}
+    on.blur={touch.blur(thing)}
     on.keydown.enter={if not event.repeat { touch.tap(thing) }}
     on.keydown.space.prevent={if not event.repeat { touch.tap(thing) }}
     on.keydown={if thing is :gumdrop(joint) { touch.tug_by_key(joint, event) }}

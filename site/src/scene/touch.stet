@@ -81,6 +81,18 @@ pub fn tap(thing: Thing) {
   finish()
 }
 
+// The keyboard can't point, so its focus shows what a swap would take before Enter takes it.
+pub fn focus(thing: Thing) {
+  (some(anchor), :gumdrop(joint)) = (@hand.anchor, thing) else return
+  is_across_icing = not game.bracing.crossed_by(Bar(anchor, joint)).is_empty()
+  if is_across_icing and @pointer is none { @hand.move_to(thing) }
+}
+
+pub fn blur(thing: Thing) {
+  is_aimed_at = @hand.planned() is not none and @hand.over == thing
+  if is_aimed_at and @pointer is none { @hand.move_to(:nothing) }
+}
+
 // Unless the house has been let go, the arrow keys are left to scroll the page.
 pub fn tug_by_key(joint: Size, event: KeyEvent) {
   if not game.is_let_go or event.alt or event.ctrl or event.meta { return }
