@@ -42,7 +42,12 @@ view Steps() {
     <li>
       <b>"Pipe. "</b>
       "The sticks are stiff, but the gumdrops bend. Drag from one gumdrop to another, or tap both. "
-      "Icing can run over a stick, but not a window, a door, a gumdrop or other icing."
+      "Icing can run over a stick, but not a window, a door or a gumdrop."
+    </li>
+    <li>
+      <b>"Swap. "</b>
+      "Pipe across your own icing, and the new brace takes its place. What it crosses goes back in the bag, "
+      "and helps to pay for it. If that would leave more free motions, you'll have to nibble first."
     </li>
     <li>
       <b>"Watch the colors. "</b>

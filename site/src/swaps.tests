@@ -192,3 +192,9 @@ test "in each house, the dashed rings are just where the referee lets a brace or
     tab.press("escape")
   }
 }
+
+test "the help explains swapping" {
+  tab = open_tab("/")
+  tab.click("How to play")
+  expect text_of(tab, "dialog ol").contains("Swap. Pipe across your own icing")
+}
