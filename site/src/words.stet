@@ -86,7 +86,12 @@ fn why_not(brace: Bar, refusal: Refusal, bracing: Bracing) -> Text {
     :icing_in_way(_) => "That swap would leave more free motions. Nibble {listed(crossed)} first."
     :bag_too_low => {
       back = crossed.sum(other => bracing.house.cost(other))
-      refund = if crossed.is_empty() { "" } else { ", with only {back} cm back from {listed(crossed)}" }
+      refund = if crossed.is_empty() {
+        ""
+      } else {
+        ", with only {back} cm back from {listed(crossed)}"
+      }
+
       "That takes {bracing.house.cost(brace)} cm, and the bag has {bracing.icing_left()} cm left{refund}."
     }
   }

@@ -42,7 +42,10 @@ pub fn Referee.crossed_by(self, brace: Bar) -> List<Bar> {
 }
 
 pub fn Referee.cleared_for(self, brace: Bar) -> Referee {
-  Referee { house: copy @house, braces: @braces.filter(other => not do_touch(@house, other, brace)) }
+  Referee {
+    house: copy @house,
+    braces: @braces.filter(other => not do_touch(@house, other, brace)),
+  }
 }
 
 // The house once a player has piped this brace in place of any that it crosses, if they may.
