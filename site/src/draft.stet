@@ -22,6 +22,7 @@ pub type Draft {
   // The saved icing, as this tab last read or wrote it.
   pub seen: Icing,
 }
+  claim @history.max_steps > 0
 
 // The only step that comes with saved icing is a Start over.
 pub fn Draft.new(house: House, saved: Icing) -> Draft {
@@ -40,9 +41,21 @@ pub fn Draft.to_save(self) -> Icing {
 }
 
 pub fn Draft.pipe(edit self, brace: Bar) fails Refusal {
+  // A brace that's refused is no step, and leaves Undo and Redo as they were.
+  claim if fails { identical(self, old self) }
+
+  // One Undo brings back just the icing that was there, however many braces a swap took.
+  claim if succeeds { @braces_after_undo() == old @now.bracing.braces }
+
   var bracing = @now.bracing
   bracing.swap_in(brace)
   @step_to(Stage { bracing })
+}
+
+spec fn Draft.braces_after_undo(self) -> List<Bar> {
+  var draft = self
+  _ = draft.undo()
+  draft.now.bracing.braces
 }
 
 pub fn Draft.nibble(edit self, at: Size) {

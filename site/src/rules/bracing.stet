@@ -6,6 +6,10 @@ import ./motion {
   Motion, is_rigid, is_spare, motion_count, stays_put, stops_nothing, wastes_nothing,
 }
 import ./proofs/counting
+import ./proofs/refunds
+import ./swaps {
+  crosses_nothing, has_room, icing_in, is_legal_swap, refund, uncrossed, would_raise_count,
+}
 
 pub type Refusal =
   | one_gumdrop
@@ -178,6 +182,10 @@ pub fn Bracing.refusal(self, brace: Bar) -> Refusal? {
   claim (result is none) == is_legal(@house, @braces, brace)
   claim if result is some(reason) { reason.is_true_of(brace, @house, @braces) }
 
+  // A swap relies on the order of the reasons: the house, then the icing, and then the bag.
+  claim if result is some(:icing_in_way(_)) { has_room(@house, brace) and not @braces.has(brace) }
+  claim if result is none | some(:bag_too_low) { crosses_nothing(@house, @braces, brace) }
+
   if brace.from == brace.to { return :one_gumdrop }
   if @house.sticks.has(brace) { return :on_a_stick }
   if @braces.has(brace) { return :already_piped }
@@ -209,28 +217,76 @@ pub fn Bracing.pipe(edit self, brace: Bar) fails Refusal {
   @freedom = @freedom.with_bar(brace)
 }
 
+// Icing is only blamed if the swap would raise the count, and nibbling it would make way. Any other
+// reason would hold even once that icing was back in the bag.
+pub spec fn Refusal.is_true_of_swap(self, brace: Bar, house: House, piped: [Bar]) -> Bool {
+  kept = uncrossed(house, piped, brace)
+  if self is not :icing_in_way(_) { return @is_true_of(brace, house, kept) }
+  @is_true_of(brace, house, piped)
+    and would_raise_count(house, piped, brace)
+    and is_legal(house, kept, brace)
+}
+
 pub fn Bracing.crossed_by(self, brace: Bar) -> List<Bar> {
+  require brace.to < @house.joints.size
+
+  // The page marks and names these, so they're just the braces that a swap takes.
+  claim every other in result { @braces.has(other) and @house.are_crossed(other, brace) }
+  claim every other in @braces { result.has(other) == @house.are_crossed(other, brace) }
+
   @braces.filter(other => @house.are_crossed(other, brace))
 }
 
 fn Bracing.clear_of(self, brace: Bar) -> List<Bar> {
+  claim result == uncrossed(@house, @braces, brace)
+
   @braces.filter(other => not @house.are_crossed(other, brace))
 }
 
 // Icing is in a swap's way only if the house would have more free motions for the swap.
 pub fn Bracing.swap_refusal(self, brace: Bar) -> Refusal? {
   require brace.to < @house.joints.size
+  claim (result is none) == is_legal_swap(@house, @braces, brace)
+  claim if result is some(reason) { reason.is_true_of_swap(brace, @house, @braces) }
+
+  // A brace that crosses nothing is judged as it always is.
+  claim if crosses_nothing(@house, @braces, brace) { result == @refusal(brace) }
 
   refusal = @refusal(brace)
+  proof refunds.a_swap_splits_the_icing(@house, @braces, brace)
   if refusal is not some(:icing_in_way(_)) { return refusal }
-  swapped = @clear_of(brace) + [brace]
-  if swapped.sum(other => @house.cost(other)) > @house.bag { return :bag_too_low }
-  if @bare.with_bars(swapped).count() > @free_motions() { refusal } else { none }
+  kept = @clear_of(brace)
+  if kept.sum(other => @house.cost(other)) + @house.cost(brace) > @house.bag { return :bag_too_low }
+  prove is_legal(@house, kept, brace)
+  if @bare.with_bars(kept + [brace]).count() > @free_motions() { refusal } else { none }
 }
 
 // Pipes a brace in place of any that it crosses, as a player does.
 pub fn Bracing.swap_in(edit self, brace: Bar) fails Refusal {
+  claim @house == old @house
+  claim succeeds == old is_legal_swap(@house, @braces, brace)
+  claim if fails reason { reason.is_true_of_swap(brace, @house, @braces) }
+
+  // A swap happens whole or not at all.
+  claim if fails {
+    identical(self, old self)
+  } else {
+    @braces == old uncrossed(@house, @braces, brace) + [brace]
+  }
+
+  // The count of free motions never rises, so piping never brings down a house that stood.
+  claim @free_motions() <= old @free_motions()
+  claim if old @passes() { @passes() }
+
+  // Nobody loses a brace that the new one doesn't cross, or a centimeter of one that it does.
+  claim every other in old @braces { @braces.has(other) or @house.are_crossed(other, brace) }
+  claim if succeeds {
+    icing_in(@house, @braces)
+      == old icing_in(@house, @braces) - old refund(@house, @braces, brace) + @house.cost(brace)
+  }
+
   if @swap_refusal(brace) is some(refusal) { fail refusal }
+  proof refunds.a_swap_splits_the_icing(@house, @braces, brace)
   kept = @clear_of(brace)
   if kept.size < @braces.size {
     @freedom = @bare.with_bars(kept)
