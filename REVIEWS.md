@@ -30,3 +30,30 @@ README.md names each of these, and each was tried.
 3. **A sag can be almost too small to see.** The Tall Fir with BC AE AI EI FJ CM moves 4 mm, or about two pixels on a phone. The arrows and the line do say that it sags.
 4. **Two tabs that save at the same instant lose a move, even in different houses.** With a script pressing Enter in both, one tab's new brace was lost in nine tries of ten, and that tab said "This house's icing was changed in another tab." One person is unlikely to be so quick.
 5. **A slow double tap on a village house can press Start over.** By touch at 390 by 800, with the page scrolled to its foot, two taps 0.48 s apart on Toffee Bridge left it bare. Undo is offered. At that size, quicker taps did no harm.
+
+## 2027-01-08, at 74d65fd, a second look
+
+One bug was found. The code hasn't changed since the review above, so its bug and its five points are still open, and weren't tried again.
+
+### What was tried
+
+All of it was on the built page in Chromium 156, in places that the review above left out. Only the bug and the point below came of it.
+
+- The gumdrops, the braces and the card's buttons, pressed as a screen reader presses them.
+- The sticks' tints, against a separate exact model of rigid groups, in 288 random bracings of the village and 48 fresh houses. Pointing at about 2,600 spots on their braces and tags never picked a different brace.
+- Hard tugs past the board's edges, in 18 bare houses. No stick was seen to stretch by more than 0.1 mm, and each house went home on "Keep piping".
+- Shortcuts while a dialog is open, Enter held down on buttons and braces, and the focus after a nibble.
+- Odd numbers in the oven, "Today" in eleven time zone settings, four other locales, odd links and "Copy link".
+- A save with stars in all 1,098 fresh houses, 1,101 swaps and then 1,000 Undos, stars earned in two tabs, and Undo of Start over after a reload.
+- Dark mode, high contrast, and a phone that's 320 pixels wide.
+
+### Bug: a screen reader's press on a gumdrop or a brace does nothing
+
+- **Input.** In The Sliding Roof, press the button "Gumdrop C" and then "Gumdrop F" by their default action in Chromium's accessibility tree. That's how a screen reader asks the browser to press a button. Then pipe CF and AD by keyboard, and press "Nibble brace CF" in the same way.
+- **Right answer.** The first two presses pipe CF, for 1 free motion and 49 cm left, and the last one nibbles it. The page offers these to a screen reader as buttons, README.md tells of playing with one, and board.stet says that their clicks are there "for a screen reader".
+- **What it did.** The focus moved, and nothing else happened. No gumdrop was chosen, the house stayed bare with 2 free motions, and the line gave no reason. Later, CF wasn't nibbled. Hint, Undo, Redo, "Let go" and "Next house" all worked by the same action, and so did a plain SVG button on a page of its own. A real Enter key still works, so this stops the players whose screen reader doesn't send one: they can't pipe a single brace that way.
+- **To see it.** No screen reader was run: the action was sent by Chromium's `chrome.automation`. Make an extension with a service worker and `"automation": {"desktop": true}` in its manifest. Start Chromium with `--force-renderer-accessibility --load-extension=DIR --allowlisted-extension-id=ID`. In the worker, call `chrome.automation.getDesktop`, find the node by its name, and call `doDefault()` on it. The page gets a pointerdown, a pointerup and a click, all at (0, 0), and the click's `detail` is 1. A click that a script dispatches does work, so it won't show the bug.
+
+### For the owner to decide
+
+1. **High contrast hides the stars and the color key.** With `forced-colors: active`, The Sliding Roof's three earned stars can't be seen in the village while another house is open, and the card's goals have no stars. The bag's gauge looks empty with 22 cm left, and the key's four colors are the same blank shape. The board and all the numbers can still be read. README.md promises nothing for this mode.
