@@ -32,3 +32,62 @@ for (const [way, press] of Object.entries(ways)) {
     }
   })
 }
+
+// Repeats from run to run.
+function dice(seed) {
+  return sides => (seed = seed * 48271 % 2147483647) % sides
+}
+
+const shown = () => tab.run(() => [
+  ...[...document.querySelectorAll("h2, #advice, #motions, #bag, #total")].map(it => it.textContent),
+  ...[...document.querySelectorAll("#board [role=button]")].map(it =>
+    `${it.ariaLabel} ${it.ariaPressed} ${it.querySelector(".ring, .brace").classList}`),
+])
+
+// Mostly a gumdrop, since it takes two to pipe, and often whatever has the last button's place.
+async function drawButton(roll) {
+  const groups = ["[aria-label^=Gumdrop]", "[aria-label^=Nibble]", ".recipe button", "button", "button:focus, g:focus"]
+  const names = await tab.run(
+    selector => [...(document.querySelector("dialog") ?? document).querySelectorAll(selector)]
+      .filter(button => !button.disabled).map(button => button.ariaLabel ?? button.textContent),
+    groups[Math.max(0, roll(9) - 4)],
+  )
+
+  return names.length > 0 ? names[roll(names.length)] : drawButton(roll)
+}
+
+for (const [seed, house, braces] of [[1, "The Sliding Roof", "AD CF"], [2, "Reindeer Barn", "AG BF BG CG"], [3, "Peppermint Row", "MN CH OP"]]) {
+  test(`in a random game from ${house}, a screen reader's press on any button does just what Enter does`, async () => {
+    async function setUp() {
+      await tab.newGame()
+      await tab.enter(house)
+      await tab.pipe(braces)
+    }
+
+    const roll = dice(seed), game = []
+    await setUp()
+    while (game.length < 40) {
+      const button = await drawButton(roll)
+      await tab.enter(button)
+      game.push([button, await shown()])
+    }
+
+    await setUp()
+    for (const [step, [button, afterEnter]] of game.entries()) {
+      await tab.pressAsScreenReader(button)
+      assert.deepEqual(await shown(), afterEnter, `press ${step + 1}, on ${button}`)
+    }
+  })
+}
+
+test("like a key, a screen reader's press counts however soon it follows another, or a click", async () => {
+  await tab.newGame()
+  await tab.pressAsScreenReader("Let go", "Let go")
+  assert.deepEqual(await tab.texts(".main"), ["Let go"])
+  await tab.click(await tab.middleOf("Let go"))
+  await tab.pressAsScreenReader("Keep piping", "Gumdrop C", "Gumdrop C", "Gumdrop A", "Gumdrop D")
+  assert.equal(await tab.icing(), "AD | 1 free motion | 39 cm of icing left")
+  await tab.click(await tab.middleOf("Let go"))
+  await tab.pressAsScreenReader("Keep piping")
+  assert.deepEqual(await tab.texts(".main"), ["Let go"])
+})
