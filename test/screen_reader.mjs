@@ -84,8 +84,7 @@ test("like a key, a screen reader's press counts however soon it follows another
   await tab.newGame()
   await tab.pressAsScreenReader("Let go", "Let go")
   assert.deepEqual(await tab.texts(".main"), ["Let go"])
-  await tab.click(await tab.middleOf("Let go"))
-  await tab.pressAsScreenReader("Keep piping", "Gumdrop C", "Gumdrop C", "Gumdrop A", "Gumdrop D")
+  await tab.pressAsScreenReader("Gumdrop C", "Gumdrop C", "Gumdrop A", "Gumdrop D")
   assert.equal(await tab.icing(), "AD | 1 free motion | 39 cm of icing left")
   await tab.click(await tab.middleOf("Let go"))
   await tab.pressAsScreenReader("Keep piping")

@@ -138,7 +138,7 @@ view Buttons() {
       class.primary={not game.stands}
       class.ready={game.bracing.passes() and not game.is_let_go}
       on.click={
-        doubles.count_click_once(event)
+        doubles.count_once()
         commands.run(:let_go)
       }
     >
@@ -148,7 +148,7 @@ view Buttons() {
       <button
         class="main primary"
         on.click={
-          doubles.count_click_once(event)
+          doubles.count_once()
           commands.open(game.id.next())
         }
       >

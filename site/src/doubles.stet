@@ -10,34 +10,43 @@ const furthest_slip = 24.0
 
 data Click { at: Vec2<F64>, time: MonotonicTime }
 
+// The end of the latest press, or none if a key or a screen reader made it.
+var release: MouseEvent? = none
+
 var first: Click? = none
 var is_dropping = false
 
-pub fn count_once(event: PointerEvent) {
-  @first = Click { at: vec2(event.client_x, event.client_y), time: Clock.monotonic() }
-}
-
-// A key's click has no count, and no place.
-pub fn count_click_once(click: PointerEvent) {
-  if click.click_count > 0 { count_once(click) }
+// Asks for that, if the press that's being handled is a click or a tap.
+pub fn count_once() {
+  if @release is some(event) {
+    @first = Click { at: place_of(event), time: Clock.monotonic() }
+  }
 }
 
 task drop_second_clicks {
   document.on_pointerdown(event => {
     @is_dropping = @first.take() is some(click)
       and Clock.monotonic() - click.time < longest_gap
-      and (vec2(event.client_x, event.client_y) - click.at).length() <= furthest_slip
+      and (place_of(event) - click.at).length() <= furthest_slip
     if @is_dropping { event.stop_propagation() }
   }, capture: true)
 
   // This would move the focus, or select a word.
   document.on_mousedown(event => if @is_dropping { event.prevent_default() }, capture: true)
 
-  // A key's click has no count.
+  document.on_pointerup(event => @release = event, capture: true)
+
+  // A screen reader's press mimics a mouse's, but its mouseup has no count. Nor has a key's click.
+  document.on_mouseup(event => if event.detail == 0 { always_count() }, capture: true)
   document.on_click(event => {
-    if @is_dropping and event.detail > 0 { event.stop_propagation() }
+    if event.detail == 0 { always_count() }
+    if @is_dropping { event.stop_propagation() }
     @is_dropping = false
   }, capture: true)
 
   await until false
 }
+
+fn always_count() { (@release, @is_dropping) = (none, false) }
+
+fn place_of(event: MouseEvent) -> Vec2<F64> { vec2(event.client_x, event.client_y) }

@@ -20,7 +20,7 @@ pub view Oven() {
     aria-describedby="fresh-total"
     aria-haspopup="dialog"
     on.click={
-      doubles.count_click_once(event)
+      doubles.count_once()
       @is_open = true
     }
   >
@@ -60,9 +60,9 @@ view Order() {
   }
 
   // The second half of a double click would land on the house that the first has opened.
-  fn count_if_it_opens(click: PointerEvent) {
+  fn count_if_it_opens() {
     _ = read_number(@entry) catch _ { return }
-    doubles.count_click_once(click)
+    doubles.count_once()
   }
 
   fn choose_today() {
@@ -106,7 +106,7 @@ view Order() {
     </p>
     <footer>
       <button type="button" on.click={@is_open = false}>"Close"</button>
-      <button class="primary" on.click={count_if_it_opens(event)}>"Open"</button>
+      <button class="primary" on.click={count_if_it_opens()}>"Open"</button>
     </footer>
   </form>
 }
@@ -130,7 +130,7 @@ view Shelf() {
           aria-description="{stars} of 3 stars"
           aria-current={game.id == :fresh(name)}
           on.click={
-            doubles.count_click_once(event)
+            doubles.count_once()
             serve(name)
           }
         >

@@ -134,8 +134,7 @@ view Piping() {
   <Nozzle start={start} end={end} cost={cost} is_refused={@objection is not none}/>
 }
 
-// The board follows the pointer itself, so this is for the keyboard, and for a screen reader, whose
-// clicks have no count.
+// The board follows the pointer itself, so this is for the keyboard and for a screen reader.
 view Control(thing: Thing, label: Str, is_pressed: Bool? = none, children: view()) {
   <g
     role="button"
@@ -147,7 +146,7 @@ view Control(thing: Thing, label: Str, is_pressed: Bool? = none, children: view(
     on.keydown.enter={if not event.repeat { touch.tap(thing) }}
     on.keydown.space.prevent={if not event.repeat { touch.tap(thing) }}
     on.keydown={if thing is :gumdrop(joint) { touch.tug_by_key(joint, event) }}
-    on.click={if event.click_count == 0 { touch.tap(thing) }}
+    on.click={touch.click(thing, event)}
   >
     children()
   </g>

@@ -36,6 +36,7 @@ var pointer: Int? = none
 var is_press_on_brace = false
 
 pub fn press(event: PointerEvent) {
+  if not has_place(event) { return }
   if event.button != 0 or @pointer is not none { cancel() }
   if event.button != 0 { return }
   @pointer = event.id
@@ -59,7 +60,7 @@ pub fn release(event: PointerEvent) {
   @pointer = none
   sway.stop_pulling()
   finish()
-  if @is_press_on_brace { doubles.count_once(event) }
+  if @is_press_on_brace { doubles.count_once() }
 }
 
 pub fn leave() {
@@ -80,6 +81,15 @@ pub fn tap(thing: Thing) {
   begin(thing)
   finish()
 }
+
+// A pointer's click has already been followed, from its press to its release.
+pub fn click(thing: Thing, event: PointerEvent) {
+  if event.click_count == 0 or not has_place(event) { tap(thing) }
+}
+
+// A screen reader's press on a shape comes as a mouse's would, but at the window's very corner,
+// where the board never is.
+fn has_place(event: PointerEvent) -> Bool { event.client_x != 0.0 or event.client_y != 0.0 }
 
 // The keyboard can't point, so its focus shows what a swap would take before Enter takes it.
 pub fn focus(thing: Thing) {
