@@ -192,3 +192,65 @@ test "quick taps from gumdrop to gumdrop, on Undo and Redo, and on the keys all 
     expect tab.count(css("#board.let-go")) == at % 2
   }
 }
+
+fn hit_twice(tab: BrowserTab, box: BoundingBox, gap: Duration, is_finger: Bool = false) {
+  (x, y) = (box.x + box.width / 2.0, box.y + box.height / 2.0)
+  hit_window(tab, x, y, is_finger)
+  wait(gap)
+  hit_window(tab, x, y, is_finger)
+  wait(1s)
+}
+
+test "a double tap on a village house opens it, and doesn't reach what then scrolls under it" {
+  set_time_limit(120s)
+  (width, height, gap) = each((800, 390, 150ms), (390, 800, 450ms))
+  tab = open_tab("/")
+  tab.resize(width, height)
+  tab.press_in("Toffee Bridge", "enter")
+  pipe(tab, "DH HP LO")
+  tab.press_in("Sugar Mill", "enter")
+  wait(1s)
+  tab.scroll_by(css("h2"), 0.0, 4000.0)
+  wait(1s)
+  hit_twice(tab, tab.bounding_box("Toffee Bridge"), gap, is_finger: true)
+  expect text_of(tab, "h2") == "Toffee Bridge" and tab.count(css(".nozzle")) == 0
+  expect bars_with(tab, ".brace", "DH HP LO") == "DH HP LO"
+  expect figures(tab) == "0 free motions | 29 cm of icing left"
+}
+
+test "a double click on the oven's Close spares the brace behind it, and a later click doesn't" {
+  set_time_limit(120s)
+  tab = open_tab("/")
+  tab.resize(1920, 1000)
+  tab.press_in("Candle Chapel", "enter")
+  pipe(tab, "AE GK IK")
+  tab.press_in("Fresh from the oven", "enter")
+  hit_twice(tab, tab.bounding_box("Close"), 150ms)
+  expect tab.count(css("dialog")) == 0 and bars_with(tab, ".brace", "AE GK IK") == "AE GK IK"
+  expect text_of(tab, "#bag") == "30 cm of icing left"
+  tab.click("Nibble brace GK")
+  expect bars_with(tab, ".brace", "AE GK IK") == "AE IK"
+  expect text_of(tab, "#bag") == "55 cm of icing left"
+}
+
+test "a double click opens the help, or closes it, and does no more" {
+  set_time_limit(120s)
+  tab = open_tab("/")
+  pipe(tab, "CF AD")
+  hit_twice(tab, tab.bounding_box("How to play"), 150ms)
+  expect tab.count(css("dialog")) == 1
+  tab.focus("Back to the house")
+  hit_twice(tab, tab.bounding_box("Back to the house"), 150ms)
+  expect tab.count(css("dialog")) == 0 and text_of(tab, "h2") == "The Sliding Roof"
+}
+
+test "a double click outside the oven shuts it, and doesn't press Start over" {
+  set_time_limit(120s)
+  tab = open_tab("/")
+  pipe(tab, "CF AD")
+  start_over = tab.bounding_box("Start over")
+  tab.press_in("Fresh from the oven", "enter")
+  hit_twice(tab, start_over, 150ms)
+  expect tab.count(css("dialog")) == 0 and bars_with(tab, ".brace", "CF AD") == "CF AD"
+  expect text_of(tab, "#bag") == "8 cm of icing left"
+}
