@@ -129,8 +129,11 @@ class Tab {
     await this.settle()
   }
 
-  async newGame() {
-    await this.run(() => localStorage.clear())
+  async newGame(saved = {}) {
+    await this.run(saved => {
+      localStorage.clear()
+      localStorage["icing-holds-it-up"] = JSON.stringify(saved)
+    }, saved)
     await this.load()
   }
 
@@ -148,7 +151,7 @@ class Tab {
   withButton(name, code) { return this.run(`name => (${code})((${findButton})(name))`, name) }
 
   async key(key) {
-    const event = key === "Enter" ? { key, text: "\r", windowsVirtualKeyCode: 13 } : { key }
+    const event = { key, windowsVirtualKeyCode: { Enter: 13, Escape: 27 }[key], text: { Enter: "\r" }[key] }
     for (const type of ["keyDown", "keyUp"]) await this.command("Input.dispatchKeyEvent", { type, ...event })
   }
 
@@ -181,21 +184,23 @@ class Tab {
 
   middleOf(name) {
     return this.withButton(name, button => {
+      button.scrollIntoView({ block: "nearest" })
       const { x, y, width, height } = button.getBoundingClientRect()
       return { x: x + width / 2, y: y + height / 2 }
     })
   }
 
-  async click(spot) {
+  // A timestamp, in seconds, says when the press was made, however late the page gets it.
+  async click(spot, timestamp) {
     for (const type of ["mouseMoved", "mousePressed", "mouseReleased"]) {
       const button = type === "mouseMoved" ? {} : { button: "left", clickCount: 1 }
-      await this.command("Input.dispatchMouseEvent", { type, ...spot, ...button })
+      await this.command("Input.dispatchMouseEvent", { type, timestamp, ...spot, ...button })
     }
   }
 
-  async tap(spot) {
-    await this.command("Input.dispatchTouchEvent", { type: "touchStart", touchPoints: [spot] })
-    await this.command("Input.dispatchTouchEvent", { type: "touchEnd", touchPoints: [] })
+  async tap(spot, timestamp) {
+    await this.command("Input.dispatchTouchEvent", { type: "touchStart", timestamp, touchPoints: [spot] })
+    await this.command("Input.dispatchTouchEvent", { type: "touchEnd", timestamp, touchPoints: [] })
     await this.settle()
   }
 }
