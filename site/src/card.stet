@@ -145,15 +145,7 @@ view Buttons() {
       if game.is_let_go { "Keep piping" } else { "Let go" }
     </button>
     if game.stands {
-      <button
-        class="main primary"
-        on.click={
-          doubles.count_once()
-          commands.open(game.id.next())
-        }
-      >
-        "Next house"
-      </button>
+      <button class="main primary" on.click={commands.open(game.id.next())}>"Next house"</button>
     }
   </div>
 }

@@ -1,5 +1,6 @@
 // What the buttons and their keys do. Each first calls off any brace that's half piped.
 import widgets/shortcuts
+import ./doubles
 import ./game
 import ./rules/catalog { HouseId }
 import ./scene/touch
@@ -37,6 +38,7 @@ pub fn run(command: Command) {
 }
 
 pub fn open(id: HouseId) {
+  doubles.count_once()
   touch.cancel()
   if id != game.id { game.open(id) }
 

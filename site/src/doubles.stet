@@ -8,7 +8,7 @@ const longest_gap = 500ms
 // In the window's pixels, since the first click may scroll the page.
 const furthest_slip = 24.0
 
-data Click { at: Vec2<F64>, time: MonotonicTime }
+data Click { release: MouseEvent, time: MonotonicTime }
 
 // The end of the latest press, or none if a key or a screen reader made it.
 var release: MouseEvent? = none
@@ -18,16 +18,14 @@ var is_dropping = false
 
 // Asks for that, if the press that's being handled is a click or a tap.
 pub fn count_once() {
-  if @release is some(event) {
-    @first = Click { at: place_of(event), time: Clock.monotonic() }
-  }
+  if @release is some(release) { @first = Click { release, time: Clock.monotonic() } }
 }
 
 task drop_second_clicks {
   document.on_pointerdown(event => {
     @is_dropping = @first.take() is some(click)
-      and Clock.monotonic() - click.time < longest_gap
-      and (place_of(event) - click.at).length() <= furthest_slip
+      and time_of(event) - click.time < longest_gap
+      and (place_of(event) - place_of(click.release)).length() <= furthest_slip
     if @is_dropping { event.stop_propagation() }
   }, capture: true)
 
@@ -40,13 +38,26 @@ task drop_second_clicks {
   document.on_mouseup(event => if event.detail == 0 { always_count() }, capture: true)
   document.on_click(event => {
     if event.detail == 0 { always_count() }
-    if @is_dropping { event.stop_propagation() }
-    @is_dropping = false
+    if not replace(edit @is_dropping, false) { return }
+    event.stop_propagation()
+
+    // This would choose a size, or send the oven's form.
+    event.prevent_default()
   }, capture: true)
+
+  // Escape closes a dialog with no click at all.
+  document.on_keydown(_ => @release = none, capture: true)
 
   await until false
 }
 
 fn always_count() { (@release, @is_dropping) = (none, false) }
+
+// A page that's baking a house hears of a press late. Stamps aren't on the Clock, so the delay is
+// measured against a new event's.
+fn time_of(press: Event) -> MonotonicTime {
+  delay_ms = (Event("now").time_stamp - press.time_stamp).to_int() else panic("a stamp is finite")
+  Clock.monotonic() - Duration.from_ms(delay_ms)
+}
 
 fn place_of(event: MouseEvent) -> Vec2<F64> { vec2(event.client_x, event.client_y) }

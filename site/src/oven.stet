@@ -19,10 +19,7 @@ pub view Oven() {
     aria-label="Fresh from the oven"
     aria-describedby="fresh-total"
     aria-haspopup="dialog"
-    on.click={
-      doubles.count_once()
-      @is_open = true
-    }
+    on.click={set_open(true)}
   >
     <Icon name={icons.flame}/>
     <b>"Fresh from the oven"</b>
@@ -32,7 +29,7 @@ pub view Oven() {
     </span>
   </button>
   if @is_open {
-    <dialog.Dialog aria-labelledby="oven-title" on.close={@is_open = false}>
+    <dialog.Dialog aria-labelledby="oven-title" on.close={set_open(false)}>
       <h2 id="oven-title">"Fresh from the oven"</h2>
       <Order/>
       <Shelf/>
@@ -40,8 +37,13 @@ pub view Oven() {
   }
 }
 
+fn set_open(to: Bool) {
+  doubles.count_once()
+  @is_open = to
+}
+
 fn serve(name: Name) {
-  @is_open = false
+  set_open(false)
   commands.open(:fresh(name))
 }
 
@@ -57,12 +59,6 @@ view Order() {
     }
 
     serve(Name { kind: @kind, number })
-  }
-
-  // The second half of a double click would land on the house that the first has opened.
-  fn count_if_it_opens() {
-    _ = read_number(@entry) catch _ { return }
-    doubles.count_once()
   }
 
   fn choose_today() {
@@ -105,8 +101,8 @@ view Order() {
       if @refusal is some(reason) { {why_not(reason)} }
     </p>
     <footer>
-      <button type="button" on.click={@is_open = false}>"Close"</button>
-      <button class="primary" on.click={count_if_it_opens()}>"Open"</button>
+      <button type="button" on.click={set_open(false)}>"Close"</button>
+      <button class="primary">"Open"</button>
     </footer>
   </form>
 }
@@ -129,10 +125,7 @@ view Shelf() {
         <button
           aria-description="{stars} of 3 stars"
           aria-current={game.id == :fresh(name)}
-          on.click={
-            doubles.count_once()
-            serve(name)
-          }
+          on.click={serve(name)}
         >
           {name.title()}
           <StarRow stars={stars}/>

@@ -37,9 +37,9 @@ pub fn follow_hints(tab: BrowserTab) {
   panic("the hints go on too long")
 }
 
-// Opens any house by its title, as a player would.
+// Opens any house by its title, with the keyboard, since quick clicks in one place count once.
 pub fn open_house(tab: BrowserTab, title: Str) {
-  (size, some(number)) = title.cut_text(" No. ") else return tab.click(title)
+  (size, some(number)) = title.cut_text(" No. ") else return tab.press_in(title, "enter")
   tab.press_in("Fresh from the oven", "enter")
   tab.click(size)
   tab.type(css("#oven-number"), number)

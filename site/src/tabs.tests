@@ -1,7 +1,7 @@
 // Plays one game from several tabs, and holds each of them to a plain model of it.
 import random
 import test_tabs { BrowserTab, css, open_tab }
-import ./playing { bars_with, pipe }
+import ./playing { bars_with, open_house, pipe }
 import ./rules/house { name_of }
 import ./rules/houses { houses }
 import ./rules/referee { Referee }
@@ -62,7 +62,7 @@ fn Player.play(edit self, move: Move, pick: Int, edit village: [Snapshot]) {
     :let_go => @tab.press("g")
     :go_next_door => {
       @number = 1 - @number
-      @tab.click(houses[@number].name)
+      open_house(@tab, houses[@number].name)
     }
     // A reload opens the house that any tab opened last.
     :reload => {
