@@ -8,6 +8,7 @@ import { createServer } from "node:http"
 import { tmpdir } from "node:os"
 import { extname, join } from "node:path"
 import { setTimeout as sleep } from "node:timers/promises"
+import { readPng } from "./pictures.mjs"
 
 export async function eventually(what, find) {
   for (let tries = 0; tries < 1200; tries++) {
@@ -145,6 +146,16 @@ class Tab {
   async icing() {
     const braces = await this.run(() => [...document.querySelectorAll(".brace")].map(it => it.dataset.bar))
     return [braces.join(" "), ...await this.texts("#motions, #bag")].join(" | ")
+  }
+
+  // Photographs each match, and gives its color at any share of its width and height.
+  async looksOf(selector) {
+    await this.run(() => document.getAnimations().forEach(it => it.cancel()))
+    const colorAt = readPng(Buffer.from((await this.command("Page.captureScreenshot")).data, "base64"))
+    const boxes = await this.run(selector =>
+      [...document.querySelectorAll(selector)].map(it => it.getBoundingClientRect().toJSON()), selector)
+    assert(boxes.length > 0, `there's no ${selector}`)
+    return boxes.map(({ x, y, width, height }) => (across, down) => colorAt(x + across * width, y + down * height))
   }
 
   // Calls a function in the page, on the button that has this name.

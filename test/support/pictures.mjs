@@ -18,7 +18,7 @@ export function takePictures(steps) {
   const [boardX, boardY, scale, bagX, bagY, bagWidth] = JSON.parse(places[1])
 
   return Object.fromEntries(Object.keys(steps).map(name => {
-    const colorAt = readPng(`tmp/screenshots/looks-${name}.png`)
+    const colorAt = readPng(readFileSync(`tmp/screenshots/looks-${name}.png`))
     return [name, {
       onBoard: (x, y) => colorAt(boardX + x * scale, boardY + y * scale),
       // The gauge is only found in the first house.
@@ -28,8 +28,8 @@ export function takePictures(steps) {
 }
 
 // Returns a function that gives a pixel's red, green and blue.
-function readPng(path) {
-  const file = readFileSync(path), chunks = []
+export function readPng(file) {
+  const chunks = []
   for (let at = 8; at < file.length; at += file.readUInt32BE(at) + 12) {
     if (file.toString("latin1", at + 4, at + 8) !== "IDAT") continue
     chunks.push(file.subarray(at + 8, at + 8 + file.readUInt32BE(at)))
