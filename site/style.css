@@ -44,4 +44,17 @@ html, body, .page { background: var(--night) }
 
 .star.earned { background: #ffb61e }
 
+/* High contrast has just one ink, so an earned star is solid, and an unearned one is an outline. */
+@media (forced-colors: active) {
+  .star, .star.earned { forced-color-adjust: none; background: var(--star-ink, CanvasText) }
+
+  .star:not(.earned) {
+    clip-path: polygon(
+      evenodd,
+      50% 0, 66% 31%, 100% 37%, 76% 62%, 81% 96%, 50% 81%, 19% 96%, 24% 62%, 0 37%, 34% 31%, 50% 0,
+      50% 24%, 59% 41%, 78% 44%, 64% 58%, 67% 77%, 50% 68%, 33% 77%, 36% 58%, 22% 44%, 41% 41%, 50% 24%
+    );
+  }
+}
+
 dialog { width: min(36rem, 100% - 2rem); background: var(--cream); color: var(--cocoa) }

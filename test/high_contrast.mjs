@@ -87,7 +87,7 @@ for (const scheme of ["light", "dark"]) {
     const colors = []
     for (const forced of ["none", "active"]) {
       await setColors(forced, scheme)
-      const key = (await tab.looksOf(".key i")).flatMap(look => [0.04, 0.25, 0.5, 0.75].map(across => look(across, 0.5)))
+      const key = (await tab.looksOf(".key i")).flatMap(look => [0.06, 0.25, 0.5, 0.75].map(across => look(across, 0.5)))
       const sticks = await tab.run(() => [...document.querySelectorAll(".crumb")].map(it => getComputedStyle(it).stroke))
       colors.push({ key, sticks })
     }

@@ -65,6 +65,14 @@ li { display: flex; align-items: center; gap: 0.5rem; margin: 0 }
   .key { order: 3 }
 }
 
+/* High contrast would paint over these backgrounds. It leaves the board's colors, so the key keeps them too. */
+@media (forced-colors: active) {
+  .pips, .bag span, .key i { forced-color-adjust: none }
+  .pips span { border: 1px solid CanvasText; background: var(--mint) }
+  .pips .free { background: #c22f45 }
+  .bag span { background: CanvasText }
+}
+
 @media (prefers-reduced-motion: no-preference) {
   .met .star { animation: pop 0.6s ease-out }
   .ready { animation: beckon 1.2s ease-out infinite }

@@ -30,4 +30,4 @@ fieldset label { align-items: center; padding-block: 0.5rem }
 .shelf { display: grid; grid-template-columns: repeat(auto-fill, minmax(11rem, 1fr)); gap: 0.4rem; margin: 0; padding: 0; list-style: none }
 .shelf li { margin: 0 }
 .shelf button { justify-content: space-between; width: 100%; min-height: 2.75rem }
-.shelf [aria-current="true"] { border-color: var(--cocoa) }
+.shelf [aria-current="true"] { --star-ink: HighlightText; border-color: var(--cocoa) }

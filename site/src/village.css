@@ -11,7 +11,7 @@ button {
 }
 
 button:hover { background: #3b346e }
-button[aria-current="true"] { background: #4a4188; box-shadow: inset 0 0 0 2px var(--cream) }
+button[aria-current="true"] { --star-ink: var(--cream); background: #4a4188; box-shadow: inset 0 0 0 2px var(--cream) }
 button:focus-visible { outline: 3px solid var(--gold) }
 
 span { display: flex; gap: 2px; font-size: 0.65rem }
