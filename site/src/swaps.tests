@@ -193,6 +193,22 @@ test "in each house, the dashed rings are just where the referee lets a brace or
   }
 }
 
+test "where no gumdrop has a ring, the line says that no brace can start" {
+  tab = open_tab("/")
+  pipe(tab, "DE E")
+  expect advice(tab) == "No brace can start at E just now. Tap it again to stop."
+  pipe(tab, "E")
+  expect tab.count(css(".nozzle")) == 0
+  pipe(tab, "EA")
+  expect advice(tab) == "Icing can't cover a window."
+  pipe(tab, "B")
+  expect text_of(tab, ".gumdrop:has(.reachable)") == "C"
+  expect advice(tab) == "Finish the brace on any gumdrop with a dashed ring."
+  open_house(tab, "Reindeer Barn")
+  pipe(tab, "AG BF BG CG C")
+  expect advice(tab) == "No brace can start at C just now. Tap it again to stop."
+}
+
 test "the help explains swapping" {
   tab = open_tab("/")
   tab.click("How to play")
