@@ -177,7 +177,7 @@ test "a swap that would raise the count has no ring, is refused, and says what t
   expect icing_on(tab) == "BF EF"
 }
 
-test "in each house, the dashed rings are just where the referee lets a brace or a swap end" {
+test "in each house, the rings and the line say just where the referee lets a brace or a swap end" {
   set_time_limit(240s)
   house = sample_houses[each(0..sample_houses.size)]
   tab = open_tab("/")
@@ -187,8 +187,15 @@ test "in each house, the dashed rings are just where the referee lets a brace or
   joints = List.filled_by(house.joints.size, joint => Size(joint))
   for start in joints {
     pipe(tab, letter(start))
-    expect tab.texts(css(".gumdrop:has(.reachable)"))
-      == joints.filter(end => referee.after_piping(Bar(start, end)) is not none).map(letter)
+    ends = joints.filter(end => referee.after_piping(Bar(start, end)) is not none)
+    expect tab.texts(css(".gumdrop:has(.reachable)")) == ends.map(letter)
+    expect advice(tab)
+      == if ends.is_empty() {
+        "No brace can start at {letter(start)} just now. Tap it again to stop."
+      } else {
+        "Finish the brace on any gumdrop with a dashed ring."
+      }
+
     tab.press("escape")
   }
 }
