@@ -51,7 +51,7 @@ view Page() {
 
 fn what_to_say() -> Text {
   if touch.hand.planned() is some(brace) { return words.about_planned(brace, game.bracing) }
-  if touch.hand.anchor is not none { return words.while_piping }
+  if touch.hand.anchor is some(start) { return words.while_piping(start, board.reachable) }
   is_perfect = game.stands and stars_for(game.bracing) == 3
   is_village_done = progress.total_stars == progress.most_stars
   if is_perfect and is_village_done and game.id is :village(_) { return words.finale }

@@ -5,7 +5,6 @@ import ./rules/hints { Hint }
 import ./rules/house { Shape, letter, name_of }
 import ./rules/stars { stars_for }
 
-pub const while_piping = "Finish the brace on any gumdrop with a dashed ring."
 pub const finale = "Every window in the village is lit, and not a drop was wasted. Happy holidays!"
 
 // The last thing that happened, if it's worth a mention.
@@ -33,6 +32,11 @@ pub fn about(news: News, bracing: Bracing, wasted: [Bar]) -> Text {
     :quiet if not wasted.is_empty() => about_wasted(wasted)
     :quiet => while_held(bracing)
   }
+}
+
+pub fn while_piping(start: Size, has_ring: [Bool]) -> Text {
+  if has_ring.has(true) { return "Finish the brace on any gumdrop with a dashed ring." }
+  "No brace can start at {letter(start)} just now. Tap it again to stop."
 }
 
 pub fn about_planned(brace: Bar, bracing: Bracing) -> Text {

@@ -37,7 +37,7 @@ live crossed: List<Bar> = if touch.hand.planned() is some(brace) {
 // frame or each move of the pointer.
 live anchor = touch.hand.anchor
 
-live reachable: List<Bool> = List.filled_by(
+pub live reachable: List<Bool> = List.filled_by(
   @house.joints.size,
   joint => @anchor is some(start) and game.bracing.swap_refusal(Bar(start, joint)) is none,
 )
