@@ -1,7 +1,7 @@
 // Plays one game from several tabs, and holds each of them to a plain model of it.
 import random
 import test_tabs { BrowserTab, css, open_tab }
-import ./playing { bars_with, open_house, pipe }
+import ./playing { advice, bars_with, figures, open_house, pipe }
 import ./rules/house { name_of }
 import ./rules/houses { houses }
 import ./rules/referee { Referee }
@@ -150,4 +150,51 @@ test "undoing Start over in a tab that missed a save shows that save, and takes 
   expect bars_with(tab, ".brace", "AD CF") == "CF" and tab.is_disabled("Undo")
   tab.reload()
   expect bars_with(tab, ".brace", "AD CF") == "CF"
+}
+
+fn saved_in(tab: BrowserTab) -> Map<Text, Text?> {
+  Map.of(tab.stored_keys(:local), key => (key, tab.stored(:local, key)))
+}
+
+// Two tabs that hear of each other's saves only when a test says so, and so are in two browsers.
+data Racers { first: BrowserTab, second: BrowserTab }
+
+fn Racers.new() -> Racers {
+  Racers { first: open_tab("/"), second: open_tab("/", browser: "other") }
+}
+
+// Where both save under one key, the browser keeps the second's text.
+fn Racers.at_once(self, moves: fn()) {
+  before = saved_in(@first)
+  moves()
+  var after = saved_in(@first)
+  for key, text in saved_in(@second) {
+    if before.get(key) != some(text) { after[key] = text }
+  }
+
+  for tab in [@first, @second] {
+    for key, text in after {
+      if tab.stored(:local, key) != text { tab.store(:local, key, text) }
+    }
+  }
+}
+
+test "braces that are finished in two houses at the same instant both stay" {
+  tabs = Racers()
+  tabs.at_once(() => open_house(tabs.second, "Baker's Cottage"))
+  tabs.at_once(() => {
+    pipe(tabs.first, "CF")
+    pipe(tabs.second, "CH")
+  })
+
+  for (tab, house, brace, left) in [
+    (tabs.first, "The Sliding Roof", "CF", 49),
+    (tabs.second, "Baker's Cottage", "CH", 40),
+  ] {
+    expect figures(tab) == "1 free motion | {left} cm of icing left"
+    expect advice(tab) == "1 motion left to stop. Tap a brace to nibble it off."
+    tab.reload()
+    open_house(tab, house)
+    expect drawn_on(tab).braces.map(name_of) == [brace]
+  }
 }
