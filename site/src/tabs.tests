@@ -1,7 +1,7 @@
 // Plays one game from several tabs, and holds each of them to a plain model of it.
 import random
 import test_tabs { BrowserTab, css, open_tab }
-import ./playing { advice, bars_with, figures, open_house, pipe }
+import ./playing { advice, bars_with, figures, follow_hints, open_house, pipe, take_hint, text_of }
 import ./rules/house { name_of }
 import ./rules/houses { houses }
 import ./rules/referee { Referee }
@@ -196,5 +196,62 @@ test "braces that are finished in two houses at the same instant both stay" {
     tab.reload()
     open_house(tab, house)
     expect drawn_on(tab).braces.map(name_of) == [brace]
+  }
+}
+
+// Every way in which a tab comes to save something. A visit is to the other tab's house, and back.
+type Errand = take_hint | nibble | start_over | undo | earn_stars | visit
+
+fn run_errand(tab: BrowserTab, errand: Errand, other_house: Str) {
+  match errand {
+    :take_hint => _ = take_hint(tab)
+    :nibble => if drawn_on(tab).braces.first() is some(brace) {
+      tab.press_in(css("g:has(> .brace[data-bar={name_of(brace)}])"), "enter")
+    }
+    :start_over => tab.press("s")
+    :undo => tab.press("ctrl+z")
+    :earn_stars => {
+      follow_hints(tab)
+      tab.press("g")
+    }
+    :visit => for house in [other_house, text_of(tab, "h2")] { open_house(tab, house) }
+  }
+}
+
+// The open house's icing, and the stars that it has ever earned.
+fn won_in(tab: BrowserTab) -> (List<Text>, Text) {
+  is_fresh = text_of(tab, "h2").contains(" No. ")
+  stars = if is_fresh {
+    text_of(tab, "#fresh-total")
+  } else {
+    "{tab.count(css("nav [aria-current=true] .earned"))}"
+  }
+
+  (drawn_on(tab).braces.map(name_of), stars)
+}
+
+test "whatever two tabs do in two houses at the same instant, each house keeps what was done in it" {
+  set_time_limit(240s)
+  titles = each(["The Sliding Roof", "Cottage No. 1"], ["Cottage No. 1", "Baker's Cottage"])
+  tabs = Racers()
+  both = [tabs.first, tabs.second]
+  tabs.at_once(() => for at, tab in both { open_house(tab, titles[at]) })
+  var won = both.map(won_in)
+  for first in Errand.all {
+    for second in Errand.all {
+      var said = List<Text>()
+      tabs.at_once(() => {
+        for at, errand in [first, second] { run_errand(both[at], errand, titles[1 - at]) }
+        (won, said) = (both.map(won_in), both.map(advice))
+      })
+
+      expect both.map(won_in) == won and both.map(advice) == said
+    }
+  }
+
+  for at, tab in both {
+    tab.reload()
+    open_house(tab, titles[1 - at])
+    expect won_in(tab) == won[1 - at]
   }
 }
