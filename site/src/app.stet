@@ -1,4 +1,5 @@
 import widgets/shortcuts
+import widgets/toasts
 import widgets/tooltips
 import ./card { Card }
 import ./commands
@@ -46,7 +47,16 @@ view Page() {
       <Oven/>
     </div>
     <tooltips.Tooltips/>
+    <toasts.ToastList/>
   </div>
+}
+
+task warn_while_unsaved {
+  run while progress.has_failed
+
+  while await toasts.show_with_button(words.not_saved, "Try again", kind: :error, duration: 0s) {
+    progress.catch_up()
+  }
 }
 
 fn what_to_say() -> Text {

@@ -91,7 +91,7 @@ test "a link that names no house says so, and leaves an old game as it was" {
     tab.visit("/?house={slug}")
     expect advice(tab) == "That link names no house, so here's Nutcracker Hall."
     expect figures(tab) == "6 free motions | 128 cm of icing left"
-    expect tab.stored(:local, save) == game
+    expect tab.stored(:local, save) == game and attempts_in(tab).size == 1
   }
 
   pipe(tab, "GL JO LQ OR PT RT")
@@ -104,9 +104,15 @@ test "a link that names no house says so, and leaves an old game as it was" {
   expect advice(tab) == "Drag from one gumdrop to another to pipe a brace."
 }
 
-fn attempts_in(tab: BrowserTab) -> Text? {
+// All that's saved, but for which house is open.
+fn attempts_in(tab: BrowserTab) -> List<Text?> {
   saved = tab.stored(:local, save) else panic("nothing is saved")
-  saved.cut_text(`"attempts"`).1
+  var attempts: List<Text?> = [saved.cut_text(`"attempts"`).1]
+  for key in tab.stored_keys(:local) {
+    if key.starts_with("{save}/") { attempts.push(tab.stored(:local, key)) }
+  }
+
+  attempts
 }
 
 // One house would earn stars if it were let go, one has been, and one has a Start over to undo.
@@ -121,7 +127,7 @@ test "opening a house, by the oven or by a link, changes no house's icing or sta
   }
 
   before = attempts_in(tab)
-  expect before is not none
+  expect before.size == 1 + titles.size
   for number in 1..=4 {
     open_house(tab, "Cottage No. {number}")
     expect attempts_in(tab) == before

@@ -8,7 +8,8 @@ import ./rules/fresh/names { Name, every_name }
 import ./rules/houses { houses }
 import ./rules/stars { Stars }
 
-// Houses go by name, so that the village can be rearranged.
+// Houses go by name, so that the village can be rearranged. `attempts` is where earlier versions
+// saved them all. It's never changed, and stands in for a house that has no key of its own yet.
 data Progress { open_house: Text = "", attempts: Map<Text, Attempt> = Map() }
 Progress is Json
 
@@ -19,7 +20,7 @@ data Attempt {
   changes: Int = 0,
 }
 
-Attempt is Json
+Attempt is Json { is_saved = true }
 
 fn Attempt.icing(self) -> Icing {
   Icing { braces: bars_of(@braces), cleared: bars_of(@cleared), changes: @changes }
@@ -31,7 +32,17 @@ fn ends_of(bars: [Bar]) -> List<(Size, Size)> { bars.map(bar => (bar.from, bar.t
 
 pub const most_stars = 3 * houses.size
 
-live saved = storage.slot("icing-holds-it-up", Progress {})
+live saved = storage.slot("icing-holds-it-up", Progress {}, shows_notice: false)
+
+// A browser keeps just one of two saves that come at once under one key, so each house has its own.
+const house_prefix = "icing-holds-it-up/"
+
+var stored = read_houses()
+var unsaved = Map<Text, Attempt>()
+
+live other_tabs = storage.watch(house_prefix, on.outside_change: catch_up())
+
+pub live has_failed = @saved.has_failed or not @unsaved.is_empty()
 
 pub live total_stars = houses.sum(house => best_stars(house.name))
 
@@ -44,30 +55,67 @@ pub live fresh_stars = @fresh_houses.sum(name => best_stars(name.title()))
 
 pub fn last_opened() -> HouseId { HouseId.titled(@saved.value.open_house) else :village(0) }
 
-pub fn best_stars(house: Str) -> Stars { @saved.value.attempts.get(house)?.best_stars else 0 }
+pub fn best_stars(house: Str) -> Stars { attempt_on(house).best_stars }
 
-pub fn icing_on(house: Str) -> Icing {
-  attempt = @saved.value.attempts.get(house) else return Icing {}
-  attempt.icing()
+pub fn icing_on(house: Str) -> Icing { attempt_on(house).icing() }
+
+fn attempt_on(house: Str) -> Attempt {
+  @unsaved.get(house) else @stored.get(house) else @saved.value.attempts.get(house) else Attempt {}
 }
 
-pub fn note_opened(house: Str) { @saved.change(it => it.open_house = house) }
+pub fn note_opened(house: Str) {
+  @saved.change(it => it.open_house = house)
+  catch_up()
+}
 
 // Saves nothing, and returns false, if the house's icing is no longer what the caller has seen.
 pub fn replace_icing(house: Str, seen: Icing, icing: Icing) -> Bool {
-  @saved.change(it => {
-    edit attempt = it.attempts.get_or_insert(house, Attempt {})
-    if attempt.icing() != seen { return false }
-    attempt.braces = ends_of(icing.braces)
-    attempt.cleared = ends_of(icing.cleared)
-    attempt.changes = icing.changes
-    true
+  catch_up()
+  if icing_on(house) != seen { return false }
+  save(house, Attempt {
+    ..attempt_on(house),
+    braces: ends_of(icing.braces),
+    cleared: ends_of(icing.cleared),
+    changes: icing.changes,
   })
+
+  true
 }
 
 pub fn note_stars(house: Str, stars: Stars) {
-  @saved.change(it => {
-    edit attempt = it.attempts.get_or_insert(house, Attempt {})
-    attempt.best_stars = max(attempt.best_stars, stars)
-  })
+  catch_up()
+  if stars > best_stars(house) {
+    save(house, Attempt { ..attempt_on(house), best_stars: stars })
+  }
+}
+
+// Takes in what other tabs have saved, and tries again to save what the browser has refused.
+pub fn catch_up() {
+  before = replace(edit @stored, read_houses())
+  for house, attempt in replace(edit @unsaved, Map()) {
+    if @stored.get(house) == before.get(house) { save(house, attempt) }
+  }
+
+  if @saved.has_failed {
+    @saved.change(_ => {})
+  }
+}
+
+fn save(house: Str, attempt: Attempt) {
+  if Storage.set(:local, "{house_prefix}{house}", json.encode(attempt)) {
+    @stored[house] = attempt
+  } else {
+    @unsaved[house] = attempt
+  }
+}
+
+fn read_houses() -> Map<Text, Attempt> {
+  var attempts = Map<Text, Attempt>()
+  for key in Storage.keys(:local) {
+    house = key.strip_prefix(house_prefix) else continue
+    text = Storage.get(:local, key) else continue
+    attempts[house] = json.try_decode<Attempt>(text) else continue
+  }
+
+  attempts
 }

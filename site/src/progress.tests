@@ -1,5 +1,5 @@
-import test_tabs { css, open_tab }
-import ./playing { advice, figures, follow_hints, pipe, text_of }
+import test_tabs { css, open_blank_tab, open_tab }
+import ./playing { advice, bars_with, figures, follow_hints, open_house, pipe, text_of }
 import ./rules/house { name_of }
 
 with test_tabs
@@ -61,6 +61,56 @@ test "a game that was saved before Start over was kept opens with its stars and 
   tab.reload()
   expect figures(tab) == "6 free motions | 128 cm of icing left" and tab.is_disabled("Undo")
   expect text_of(tab, "#total") == "2 of 36 stars"
+}
+
+test "a game that was saved under one key opens whole, and none of it comes back once it's changed" {
+  set_time_limit(120s)
+  tab = open_blank_tab()
+  text = `{"open_house":"Manor No. 8","attempts":{"The Sliding Roof":{"braces":[[2,5],[0,3]],"best_stars":3,"cleared":[],"changes":2},"Manor No. 8":{"braces":[[8,9],[4,5]],"best_stars":0,"cleared":[],"changes":2}}}`
+  tab.store(:local, "icing-holds-it-up", text)
+  tab.visit("/")
+  expect text_of(tab, "h2") == "Manor No. 8" and bars_with(tab, ".brace", "IJ EF") == "IJ EF"
+  tab.press_in("Fresh from the oven", "enter")
+  expect text_of(tab, ".shelf li") == "Manor No. 8"
+  tab.press("escape")
+  open_house(tab, "The Sliding Roof")
+  expect bars_with(tab, ".brace", "CF AD") == "CF AD"
+  expect tab.count(css("nav [aria-current=true] .earned")) == 3
+  tab.press_in("Nibble brace AD", "enter")
+  open_house(tab, "Manor No. 8")
+  tab.click("Start over")
+  tab.reload()
+  expect tab.count(css(".brace")) == 0 and text_of(tab, "#total") == "3 of 36 stars"
+  tab.click("Undo")
+  expect bars_with(tab, ".brace", "IJ EF") == "IJ EF"
+}
+
+test "the page says so while it can't save, and saves every house once it can" {
+  tab = open_tab("/")
+  tab.set_storage_full(true)
+  pipe(tab, "AD CF")
+  tab.press("g")
+  open_house(tab, "Baker's Cottage")
+  pipe(tab, "CH")
+  tab.press_in("Try again", "enter")
+  expect tab.count(css("body"), showing: "Your changes couldn't be saved on this device.") == 1
+  tab.set_storage_full(false)
+  if each(false, true) { tab.press_in("Try again", "enter") } else { tab.press("g") }
+  expect tab.count(css("body"), showing: "Your changes couldn't be saved on this device.") == 0
+  tab.reload()
+  expect figures(tab) == "1 free motion | 40 cm of icing left"
+  expect text_of(tab, "#total") == "3 of 36 stars"
+}
+
+test "a move that couldn't be saved doesn't wipe out what another tab has since saved" {
+  tab = open_tab("/")
+  tab.set_storage_full(true)
+  pipe(tab, "AD")
+  tab.set_storage_full(false)
+  tab.store(:local, "icing-holds-it-up/The Sliding Roof", `{"braces":[[2,5]]}`, is_heard: false)
+  tab.press("g")
+  tab.reload()
+  expect bars_with(tab, ".brace", "AD CF") == "CF"
 }
 
 test "the game goes on while nothing can be saved, and is saved once there's room" {

@@ -157,8 +157,12 @@ test "a swap that empties the bag shows in another tab, and so does its Undo" {
 test "a swap in a tab that missed a save takes nothing, and isn't said to have happened" {
   tab = open_tab("/")
   pipe(tab, "CF")
-  saved = `{"attempts":{"The Sliding Roof":{"braces":[[2,5],[0,3]]}}}`
-  tab.store(:local, "icing-holds-it-up", saved, is_heard: false)
+  tab.store(
+    :local,
+    "icing-holds-it-up/The Sliding Roof",
+    `{"braces":[[2,5],[0,3]]}`,
+    is_heard: false,
+  )
   pipe(tab, "DE")
   expect icing_on(tab) == "CF AD"
   expect advice(tab) == "This house's icing was changed in another tab."

@@ -110,8 +110,12 @@ test "no move in a tab that missed a save takes away the brace that it never sho
   tab = open_tab("/")
   pipe(tab, "AD DE")
   tab.click("Undo")
-  saved = `{"attempts":{"The Sliding Roof":{"braces":[[0,3],[2,5]]}}}`
-  tab.store(:local, "icing-holds-it-up", saved, is_heard: false)
+  tab.store(
+    :local,
+    "icing-holds-it-up/The Sliding Roof",
+    `{"braces":[[0,3],[2,5]]}`,
+    is_heard: false,
+  )
   match each("pipe", "nibble", "s", "ctrl+z", "ctrl+shift+z") {
     "pipe" => pipe(tab, "DE")
     "nibble" => tab.press_in("Nibble brace AD", "enter")
@@ -144,8 +148,7 @@ test "undoing Start over in a tab that missed a save shows that save, and takes 
   pipe(tab, "AD")
   tab.press("s")
   if each(false, true) { tab.reload() }
-  saved = `{"attempts":{"The Sliding Roof":{"braces":[[2,5]]}}}`
-  tab.store(:local, "icing-holds-it-up", saved, is_heard: false)
+  tab.store(:local, "icing-holds-it-up/The Sliding Roof", `{"braces":[[2,5]]}`, is_heard: false)
   tab.click("Undo")
   expect bars_with(tab, ".brace", "AD CF") == "CF" and tab.is_disabled("Undo")
   tab.reload()

@@ -5,6 +5,7 @@ import ./rules/hints { Hint }
 import ./rules/house { Shape, letter, name_of }
 import ./rules/stars { stars_for }
 
+pub const not_saved = "Your changes couldn't be saved on this device."
 pub const finale = "Every window in the village is lit, and not a drop was wasted. Happy holidays!"
 
 // The last thing that happened, if it's worth a mention.

@@ -10,7 +10,7 @@ import { extname, join } from "node:path"
 import { setTimeout as sleep } from "node:timers/promises"
 import { readPng } from "./pictures.mjs"
 
-export async function eventually(what, find) {
+async function eventually(what, find) {
   for (let tries = 0; tries < 1200; tries++) {
     const found = await find()
     if (found) return found
