@@ -63,8 +63,8 @@ async function setUp(scene) {
   return scene === "the oven" ? "dialog" : ".page"
 }
 
-// Whatever has no words and nothing inside it speaks only by its paint.
-const marksIn = top => `${top} :empty:not(svg *, p, input)`
+// Whatever has no words and nothing inside it speaks only by its paint, unless it waits for some.
+const marksIn = top => `${top} :empty:not(svg *, p, input, .toasts)`
 
 const namesOf = selector => tab.run(selector => [...document.querySelectorAll(selector)].map(it =>
   `${it.parentElement.closest("[class]").className} ${it.localName}.${it.className}`), selector)
