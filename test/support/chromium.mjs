@@ -209,9 +209,11 @@ class Tab {
     }
   }
 
+  // The browser makes a click of a tap some time after the finger lifts.
   async tap(spot, timestamp) {
+    await this.run(() => { window.clicked = new Promise(done => addEventListener("mouseup", () => setTimeout(done), true)) })
     await this.command("Input.dispatchTouchEvent", { type: "touchStart", timestamp, touchPoints: [spot] })
     await this.command("Input.dispatchTouchEvent", { type: "touchEnd", timestamp, touchPoints: [] })
-    await this.settle()
+    await this.run(() => window.clicked)
   }
 }
