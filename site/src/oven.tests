@@ -204,3 +204,16 @@ test "the help explains the oven" {
   tab.click("How to play")
   expect tab.has_text(css("dialog"), "Choose a size and a number from 1 to 366, or Today.")
 }
+
+test "Enter opens a number with spaces, a sign and zeros, and the oven keeps only the size" {
+  set_time_limit(120s)
+  tab = open_tab("/")
+  for target in [oven, "Palace"] { tab.click(target) }
+  tab.type(css("#oven-number"), " +008 ")
+  tab.press("enter")
+  expect text_of(tab, "h2") == "Palace No. 8"
+  expect figures(tab) == "7 free motions | 144 cm of icing left"
+  tab.press_in(oven, "enter")
+  expect tab.is_checked("Palace") and tab.value(css("#oven-number")) == ""
+  expect tab.count(css(".shelf li")) == 0
+}

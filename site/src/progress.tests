@@ -168,3 +168,59 @@ test "a tab that was left open doesn't wipe out the icing that's piped in anothe
   forgotten.reload()
   expect text_of(forgotten, "#motions") == "0 free motions"
 }
+
+test "a house whose save can't be read is bare, and spoils no other" {
+  tab = open_tab("/")
+  pipe(tab, "AD CF")
+  tab.press("g")
+  open_house(tab, "Baker's Cottage")
+  pipe(tab, "CH")
+  tab.store(:local, "icing-holds-it-up/Baker's Cottage", "not a save")
+  tab.reload()
+  expect figures(tab) == "2 free motions | 80 cm of icing left"
+  expect text_of(tab, "#total") == "3 of 36 stars"
+  pipe(tab, "EH")
+  tab.reload()
+  expect bars_with(tab, ".brace", "CH EH") == "EH" and text_of(tab, "#bag") == "60 cm of icing left"
+  open_house(tab, "The Sliding Roof")
+  expect bars_with(tab, ".brace", "AD CF") == "AD CF"
+}
+
+test "a Start over that was saved under one key can be undone, once" {
+  tab = open_blank_tab()
+  text = `{"open_house":"Nutcracker Hall","attempts":{"Nutcracker Hall":{"braces":[],"best_stars":2,"cleared":[[3,7],[6,10]],"changes":3}}}`
+  tab.store(:local, "icing-holds-it-up", text)
+  tab.visit("/")
+  expect figures(tab) == "8 free motions | 170 cm of icing left"
+  expect text_of(tab, "#total") == "2 of 36 stars"
+  tab.click("Undo")
+  expect figures(tab) == "6 free motions | 128 cm of icing left"
+  tab.reload()
+  expect bars_with(tab, ".brace", "DH GK") == "DH GK" and tab.is_disabled("Undo")
+}
+
+// If this fails, a tab that has an earlier version open may not read what this one saves.
+test "a game is stored as just these texts" {
+  tab = open_tab("/")
+  pipe(tab, "DA CF")
+  tab.press("g")
+  open_house(tab, "Baker's Cottage")
+  pipe(tab, "CH")
+  tab.press("s")
+  expect tab.stored_keys(:local).map(key => "{key} {tab.stored(:local, key) else ""}") == [
+    `icing-holds-it-up {"open_house":"Baker's Cottage","attempts":{}}`,
+    `icing-holds-it-up/Baker's Cottage {"braces":[],"best_stars":0,"cleared":[[2,7]],"changes":2}`,
+    `icing-holds-it-up/The Sliding Roof {"braces":[[0,3],[2,5]],"best_stars":3,"cleared":[],"changes":2}`,
+  ]
+}
+
+test "stars that another tab earns in this house leave its Undo and its line alone" {
+  (first, second) = (open_tab("/"), open_tab("/"))
+  pipe(first, "AD CF")
+  second.press("g")
+  expect text_of(first, "#total") == "3 of 36 stars"
+  expect advice(first) == "Nothing can move now. Let go!"
+  first.click("Undo")
+  first.reload()
+  expect bars_with(first, ".brace", "AD CF") == "AD" and text_of(first, "#total") == "3 of 36 stars"
+}

@@ -225,3 +225,14 @@ test "the help explains swapping" {
   tab.click("How to play")
   expect text_of(tab, "dialog ol").contains("Swap. Pipe across your own icing")
 }
+
+test "a swap in a house that stands takes hold of it again, and keeps its stars" {
+  tab = open_tab("/")
+  pipe(tab, "AD CF")
+  expect stars_on(tab) == 3 and tab.count(css(".window.lit")) == 4
+  pipe(tab, "B")
+  expect tab.is_visible("Let go") and text_of(tab, ".gumdrop:has(.reachable)") == "C"
+  pipe(tab, "C")
+  expect advice(tab) == "Swapped AD for brace BC."
+  expect tab.count(css(".window.lit")) == 0 and text_of(tab, "#total") == "3 of 36 stars"
+}

@@ -258,3 +258,17 @@ test "whatever two tabs do in two houses at the same instant, each house keeps w
     expect won_in(tab) == won[1 - at]
   }
 }
+
+test "a brace that's begun is judged by the icing that another tab has since piped" {
+  first = open_tab("/")
+  open_house(first, "Baker's Cottage")
+  second = open_tab("/")
+  pipe(first, "CH E")
+  expect text_of(first, ".gumdrop:has(.reachable)") == "C | G | H"
+  pipe(second, "AG")
+  expect drawn_on(first).braces.map(name_of) == ["CH", "AG"]
+  expect text_of(first, "#bag") == "0 cm of icing left" and first.count(css(".reachable")) == 0
+  expect advice(first) == "No brace can start at E just now. Tap it again to stop."
+  pipe(first, "G")
+  expect advice(first) == "That takes 27 cm, and the bag has 0 cm left."
+}

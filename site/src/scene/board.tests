@@ -46,3 +46,15 @@ test "a press on a mark is for its gumdrop, and not for a brace that runs under 
   click_at(tab, spot.x - 10.0, spot.y + 30.0)
   expect tab.count(css(".brace")) == 1 and tab.is_visible("Gumdrop R, loose")
 }
+
+test "the gumdrop in a brace's way is marked, and the brace is drawn as refused, with its cost" {
+  set_time_limit(120s)
+  tab = open_tab("/")
+  tab.set_reduced_motion(true)
+  tab.click("Baker's Cottage")
+  tab.click("Gumdrop D")
+  tab.hover("Gumdrop F")
+  expect advice(tab) == "Gumdrop E is in the way."
+  expect text_of(tab, ".gumdrop:has(.blocking)") == "E"
+  expect text_of(tab, ".nozzle.refused text") == "53 cm"
+}

@@ -1,6 +1,6 @@
 // The board works out for itself what's under the pointer. This holds that to what's drawn there.
 import test_tabs { BoundingBox, BrowserTab, css, open_tab }
-import ../playing { boxes_of, pipe, point, text_of }
+import ../playing { boxes_of, figures, pipe, point, text_of }
 import ../rules/house { letter, name_of }
 import ../rules/houses { houses }
 import ../rules/samples { random_bracings }
@@ -46,4 +46,34 @@ fn expect_tag_works(tab: BrowserTab, brace: Str) {
     point(tab, spot.x, spot.y)
     expect tab.count(css(".pointed-at[data-bar={brace}]")) == 1
   }
+}
+
+test "Space pipes and nibbles, and Enter that's held down counts once" {
+  tab = open_tab("/")
+  for gumdrop in ["Gumdrop C", "Gumdrop F"] { tab.press_in(gumdrop, "space") }
+  expect tab.count(css(".brace[data-bar=CF]")) == 1
+  expect figures(tab) == "1 free motion | 49 cm of icing left"
+  tab.press_in("Nibble brace CF", "space")
+  expect figures(tab) == "2 free motions | 80 cm of icing left"
+  tab.focus("Gumdrop A")
+  tab.key_down("enter")
+  for _ in 0..4 {
+    expect text_of(tab, "[aria-pressed=true]") == "A" and tab.count(css(".nozzle")) == 1
+    expect text_of(tab, ".gumdrop:has(.reachable)") == "D"
+    tab.key_repeat("enter")
+  }
+}
+
+test "a right click nibbles nothing, and calls off a brace that's begun" {
+  set_time_limit(120s)
+  tab = open_tab("/")
+  tab.set_reduced_motion(true)
+  pipe(tab, "CF")
+  tab.right_click("Nibble brace CF")
+  expect tab.count(css(".brace")) == 1
+  tab.click("Gumdrop A")
+  expect tab.count(css(".nozzle")) == 1
+  tab.right_click("Gumdrop D")
+  expect tab.count(css(".nozzle")) == 0 and tab.count(css(".brace[data-bar=CF]")) == 1
+  expect figures(tab) == "1 free motion | 49 cm of icing left"
 }
