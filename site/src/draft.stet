@@ -1,8 +1,9 @@
 // One house's icing as a tab has it, with the steps that the tab can undo and redo there.
 import extra/undo { History }
-import ./rules/bracing { Bracing, Refusal }
+import ./rules/bracing { Bracing }
 import ./rules/frame { Bar }
 import ./rules/house { House }
+import ./rules/piping { Refusal }
 
 // What's saved of a house's icing.
 pub data Icing {
@@ -48,7 +49,7 @@ pub fn Draft.pipe(edit self, brace: Bar) fails Refusal {
   claim if succeeds { @braces_after_undo() == old @now.bracing.braces }
 
   var bracing = @now.bracing
-  bracing.swap_in(brace)
+  bracing.pipe(brace)
   @step_to(Stage { bracing })
 }
 

@@ -1,8 +1,9 @@
 // What the line under the house says.
-import ./rules/bracing { Bracing, Refusal }
+import ./rules/bracing { Bracing }
 import ./rules/frame { Bar }
 import ./rules/hints { Hint }
 import ./rules/house { Shape, letter, name_of }
+import ./rules/piping { Refusal }
 import ./rules/stars { stars_for }
 
 pub const not_saved = "Your changes couldn't be saved on this device."
@@ -41,7 +42,7 @@ pub fn while_piping(start: Size, has_ring: [Bool]) -> Text {
 }
 
 pub fn about_planned(brace: Bar, bracing: Bracing) -> Text {
-  if bracing.swap_refusal(brace) is some(refusal) { return why_not(brace, refusal, bracing) }
+  if bracing.refusal(brace) is some(refusal) { return why_not(brace, refusal, bracing) }
   crossed = bracing.crossed_by(brace)
   instead = if crossed.is_empty() { "" } else { ", in place of {listed(crossed)}" }
   "Brace {name_of(brace)} takes {bracing.house.cost(brace)} cm of icing{instead}."
@@ -88,7 +89,7 @@ fn why_not(brace: Bar, refusal: Refusal, bracing: Bracing) -> Text {
     :already_piped => "You've already piped that one."
     :window_in_way(at) => "Icing can't cover a {noun_for(bracing.house.windows[at].shape)}."
     :gumdrop_in_way(joint) => "Gumdrop {letter(joint)} is in the way."
-    :icing_in_way(_) => "That swap would leave more free motions. Nibble {listed(crossed)} first."
+    :count_would_rise => "That swap would leave more free motions. Nibble {listed(crossed)} first."
     :bag_too_low => {
       back = crossed.sum(other => bracing.house.cost(other))
       refund = if crossed.is_empty() {

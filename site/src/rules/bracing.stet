@@ -1,24 +1,18 @@
 // A house with its icing. This is where the puzzle's rules are kept.
+//
+// A brace gets onto a house in two ways. A player calls `pipe`, which swaps the brace for any that
+// it crosses, or gives a `Refusal`. Saved games and hints call `add`, which never takes one off.
 import ./frame { Bar }
 import ./freedom { Freedom }
 import ./house { House }
 import ./motion {
   Motion, is_rigid, is_spare, motion_count, stays_put, stops_nothing, wastes_nothing,
 }
+import ./piping {
+  Refusal, crosses_nothing, has_room, icing_in, may_add, may_pipe, refund, uncrossed,
+}
 import ./proofs/counting
 import ./proofs/refunds
-import ./swaps {
-  crosses_nothing, has_room, icing_in, is_legal_swap, refund, uncrossed, would_raise_count,
-}
-
-pub type Refusal =
-  | one_gumdrop
-  | on_a_stick
-  | already_piped
-  | window_in_way(Size)
-  | gumdrop_in_way(Size)
-  | icing_in_way(Bar)
-  | bag_too_low
 
 pub type Bracing {
   pub readonly house: House,
@@ -56,13 +50,13 @@ pub fn Bracing.new(house: House) -> Bracing {
   Bracing { house: copy house, braces: [], bare, freedom: bare }
 }
 
-// Pipes each of these braces that the rules allow. They may have been saved by an older page.
+// Adds each of these braces that the rules allow. They may have been saved by an older page.
 pub fn Bracing.with_braces(house: House, braces: [Bar]) -> Bracing {
   claim result.house == house
   claim every brace in result.braces { braces.has(brace) }
 
   // Icing that was piped by the rules all comes back.
-  spec are_legal = every at, brace in braces { is_legal(house, braces[..at], brace) }
+  spec are_legal = every at, brace in braces { may_add(house, braces[..at], brace) }
   claim if are_legal { result.braces == braces }
 
   var bracing = Bracing(house)
@@ -70,9 +64,7 @@ pub fn Bracing.with_braces(house: House, braces: [Bar]) -> Bracing {
     // While the braces are legal, none has been refused.
     invariant if are_legal { bracing.braces == braces[..at] }
 
-    if brace.to < house.joints.size {
-      bracing.pipe(brace) catch _ { continue }
-    }
+    if brace.to < house.joints.size and bracing.can_add(brace) { bracing.add(brace) }
   }
 
   bracing
@@ -80,7 +72,7 @@ pub fn Bracing.with_braces(house: House, braces: [Bar]) -> Bracing {
 
 // So a house's icing all comes back, whatever was piped and nibbled before it was saved.
 pub proof fn any_icing_can_be_piped_again(bracing: Bracing) {
-  claim every at, brace in bracing.braces { is_legal(bracing.house, bracing.braces[..at], brace) }
+  claim every at, brace in bracing.braces { may_add(bracing.house, bracing.braces[..at], brace) }
 }
 
 pub fn Bracing.free_motions(self) -> Size {
@@ -151,82 +143,6 @@ pub fn Bracing.wasted(self) -> List<Bar> {
   wasted
 }
 
-// Whether the rules let this brace join those that have been piped.
-pub spec fn is_legal(house: House, piped: [Bar], brace: Bar) -> Bool {
-  brace.from < brace.to < house.joints.size
-    and (every other in piped { other.to < house.joints.size })
-    and not house.sticks.has(brace)
-    and (every window in house.windows { not window.blocks(brace.segment(house.joints)) })
-    and (every joint in 0..house.joints.size { not house.runs_over(brace, joint) })
-    and (every other in piped { other != brace and not house.are_crossed(other, brace) })
-    and piped.sum(other => house.cost(other)) + house.cost(brace) <= house.bag
-}
-
-pub spec fn Refusal.is_true_of(self, brace: Bar, house: House, piped: [Bar]) -> Bool {
-  match self {
-    :one_gumdrop => brace.from == brace.to
-    :on_a_stick => house.sticks.has(brace)
-    :already_piped => piped.has(brace)
-    :window_in_way(at) =>
-      at < house.windows.size and house.windows[at].blocks(brace.segment(house.joints))
-    :gumdrop_in_way(joint) => house.runs_over(brace, joint)
-    :icing_in_way(other) => piped.has(other) and house.are_crossed(other, brace)
-    :bag_too_low => piped.sum(other => house.cost(other)) + house.cost(brace) > house.bag
-  }
-}
-
-pub fn Bracing.refusal(self, brace: Bar) -> Refusal? {
-  require brace.to < @house.joints.size
-
-  // Every legal brace is accepted, and any other is refused for a reason that's true.
-  claim (result is none) == is_legal(@house, @braces, brace)
-  claim if result is some(reason) { reason.is_true_of(brace, @house, @braces) }
-
-  // A swap relies on the order of the reasons: the house, then the icing, and then the bag.
-  claim if result is some(:icing_in_way(_)) { has_room(@house, brace) and not @braces.has(brace) }
-  claim if result is none | some(:bag_too_low) { crosses_nothing(@house, @braces, brace) }
-
-  if brace.from == brace.to { return :one_gumdrop }
-  if @house.sticks.has(brace) { return :on_a_stick }
-  if @braces.has(brace) { return :already_piped }
-  if @house.window_in_way(brace) is some(window) { return :window_in_way(window) }
-  if @house.gumdrop_in_way(brace) is some(joint) { return :gumdrop_in_way(joint) }
-  if @braces.first_where(other => @house.are_crossed(other, brace)) is some(other) {
-    return :icing_in_way(other)
-  }
-
-  if @house.cost(brace) > @icing_left() { return :bag_too_low }
-  none
-}
-
-pub fn Bracing.pipe(edit self, brace: Bar) fails Refusal {
-  // The count of free motions never rises when a brace is added.
-  claim @free_motions() <= old @free_motions()
-
-  // It falls by one, unless the brace is refused or stops nothing.
-  spec is_idle = old stops_nothing(@house.joints, @house.sticks + @braces, brace)
-  claim @free_motions() == old @free_motions() - Int(succeeds and not is_idle)
-  claim @house == old @house
-  claim succeeds == (old @refusal(brace) is none)
-  claim succeeds == old is_legal(@house, @braces, brace)
-  claim if fails { identical(self, old self) } else { @braces == old @braces + [brace] }
-  claim if fails reason { reason.is_true_of(brace, @house, @braces) }
-
-  if @refusal(brace) is some(refusal) { fail refusal }
-  @braces.push(brace)
-  @freedom = @freedom.with_bar(brace)
-}
-
-// Icing is only blamed if the swap would raise the count, and nibbling it would make way. Any other
-// reason would hold even once that icing was back in the bag.
-pub spec fn Refusal.is_true_of_swap(self, brace: Bar, house: House, piped: [Bar]) -> Bool {
-  kept = uncrossed(house, piped, brace)
-  if self is not :icing_in_way(_) { return @is_true_of(brace, house, kept) }
-  @is_true_of(brace, house, piped)
-    and would_raise_count(house, piped, brace)
-    and is_legal(house, kept, brace)
-}
-
 pub fn Bracing.crossed_by(self, brace: Bar) -> List<Bar> {
   require brace.to < @house.joints.size
 
@@ -243,29 +159,44 @@ fn Bracing.clear_of(self, brace: Bar) -> List<Bar> {
   @braces.filter(other => not @house.are_crossed(other, brace))
 }
 
-// Icing is in a swap's way only if the house would have more free motions for the swap.
-pub fn Bracing.swap_refusal(self, brace: Bar) -> Refusal? {
+// Why a player can't pipe this brace, if they can't.
+pub fn Bracing.refusal(self, brace: Bar) -> Refusal? {
   require brace.to < @house.joints.size
-  claim (result is none) == is_legal_swap(@house, @braces, brace)
-  claim if result is some(reason) { reason.is_true_of_swap(brace, @house, @braces) }
 
-  // A brace that crosses nothing is judged as it always is.
-  claim if crosses_nothing(@house, @braces, brace) { result == @refusal(brace) }
+  // Every legal brace is accepted, and any other is refused for a reason that's true.
+  claim (result is none) == may_pipe(@house, @braces, brace)
+  claim if result is some(reason) { reason.is_true_of(brace, @house, @braces) }
 
-  refusal = @refusal(brace)
+  // What's in the brace's way is blamed before the bag or the count is.
+  claim if result is some(:bag_too_low | :count_would_rise) {
+    has_room(@house, brace) and not @braces.has(brace)
+  }
+
+  // A brace that crosses nothing is judged alike, whoever asks for it.
+  claim if crosses_nothing(@house, @braces, brace) {
+    (result is none) == may_add(@house, @braces, brace)
+  }
+
   proof refunds.a_swap_splits_the_icing(@house, @braces, brace)
-  if refusal is not some(:icing_in_way(_)) { return refusal }
+  if brace.from == brace.to { return :one_gumdrop }
+  if @house.sticks.has(brace) { return :on_a_stick }
+  if @braces.has(brace) { return :already_piped }
+  if @house.window_in_way(brace) is some(window) { return :window_in_way(window) }
+  if @house.gumdrop_in_way(brace) is some(joint) { return :gumdrop_in_way(joint) }
   kept = @clear_of(brace)
   if kept.sum(other => @house.cost(other)) + @house.cost(brace) > @house.bag { return :bag_too_low }
-  prove is_legal(@house, kept, brace)
-  if @bare.with_bars(kept + [brace]).count() > @free_motions() { refusal } else { none }
+  prove may_add(@house, kept, brace)
+
+  // Only a swap can raise the count, so no other brace has its motions worked out here.
+  if kept.size == @braces.size { return none }
+  if @bare.with_bars(kept + [brace]).count() > @free_motions() { :count_would_rise } else { none }
 }
 
-// Pipes a brace in place of any that it crosses, as a player does.
-pub fn Bracing.swap_in(edit self, brace: Bar) fails Refusal {
+// The player's move, which puts a brace in place of any that it crosses.
+pub fn Bracing.pipe(edit self, brace: Bar) fails Refusal {
   claim @house == old @house
-  claim succeeds == old is_legal_swap(@house, @braces, brace)
-  claim if fails reason { reason.is_true_of_swap(brace, @house, @braces) }
+  claim succeeds == old may_pipe(@house, @braces, brace)
+  claim if fails reason { reason.is_true_of(brace, @house, @braces) }
 
   // A swap happens whole or not at all.
   claim if fails {
@@ -278,6 +209,12 @@ pub fn Bracing.swap_in(edit self, brace: Bar) fails Refusal {
   claim @free_motions() <= old @free_motions()
   claim if old @passes() { @passes() }
 
+  // A brace that crosses nothing lowers it by one, unless that brace is refused or stops nothing.
+  spec is_idle = old stops_nothing(@house.joints, @house.sticks + @braces, brace)
+  claim if old crosses_nothing(@house, @braces, brace) {
+    @free_motions() == old @free_motions() - Int(succeeds and not is_idle)
+  }
+
   // Nobody loses a brace that the new one doesn't cross, or a centimeter of one that it does.
   claim every other in old @braces { @braces.has(other) or @house.are_crossed(other, brace) }
   claim if succeeds {
@@ -285,7 +222,7 @@ pub fn Bracing.swap_in(edit self, brace: Bar) fails Refusal {
       == old icing_in(@house, @braces) - old refund(@house, @braces, brace) + @house.cost(brace)
   }
 
-  if @swap_refusal(brace) is some(refusal) { fail refusal }
+  if @refusal(brace) is some(refusal) { fail refusal }
   proof refunds.a_swap_splits_the_icing(@house, @braces, brace)
   kept = @clear_of(brace)
   if kept.size < @braces.size {
@@ -293,7 +230,30 @@ pub fn Bracing.swap_in(edit self, brace: Bar) fails Refusal {
     @braces = kept
   }
 
-  @pipe(brace)
+  @add(brace)
+}
+
+pub fn Bracing.can_add(self, brace: Bar) -> Bool {
+  require brace.to < @house.joints.size
+  claim result == may_add(@house, @braces, brace)
+
+  not @braces.any(other => @house.are_crossed(other, brace)) and @refusal(brace) is none
+}
+
+// Puts a brace beside the others.
+pub fn Bracing.add(edit self, brace: Bar) {
+  proved require may_add(@house, @braces, brace)
+  claim @house == old @house and @braces == old @braces + [brace]
+
+  // The count of free motions never rises when a brace is added.
+  claim @free_motions() <= old @free_motions()
+
+  // It falls by one, unless the brace stops nothing.
+  spec is_idle = old stops_nothing(@house.joints, @house.sticks + @braces, brace)
+  claim @free_motions() == old @free_motions() - Int(not is_idle)
+
+  @braces.push(brace)
+  @freedom = @freedom.with_bar(brace)
 }
 
 pub fn Bracing.nibble(edit self, at: Size) {

@@ -23,7 +23,13 @@ test "each mistake has its own refusal" {
   expect bracing.refusal(bar("EA")) == :already_piped
   expect bracing.refusal(bar("BF")) == :window_in_way(0)
   expect bracing.refusal(bar("DF")) == :gumdrop_in_way(4)
-  expect bracing.refusal(bar("BD")) == :icing_in_way(bar("AE"))
+  for mistake in bars_named("DD ED EA BF DF") { expect not bracing.can_add(mistake) }
+}
+
+test "a brace that crosses icing can be piped by a player, but can't be added" {
+  bracing = cottage_with("AE")
+  expect bracing.crossed_by(bar("BD")) == [bar("AE")]
+  expect bracing.refusal(bar("BD")) is none and not bracing.can_add(bar("BD"))
 }
 
 test "icing may run over a stick" { expect cottage_with("").refusal(bar("GF")) is none }
@@ -54,18 +60,18 @@ test "in a house that still moves, nibbling a wasted brace frees nothing, and th
 }
 
 // Apart from the bag, no rule is about more than two braces.
-test "in each house, bare or with any one brace, just what the referee allows is accepted" {
+test "in each house, bare or with any one brace, just what the referee allows can be added" {
   set_time_limit(120s)
   house = sample_houses[each(0..sample_houses.size)]
   (bare, pairs) = (Bracing(house), every_pair(house))
   legal = Referee { house }.legal_braces()
-  expect pairs.filter(brace => bare.refusal(brace) is none) == legal
+  expect pairs.filter(brace => bare.can_add(brace)) == legal
   for first in legal {
     var bracing = copy bare
     bracing.pipe(first)
     referee = Referee { house, braces: [first] }
     expect bracing.icing_used() == referee.icing_used()
-    expect pairs.filter(brace => bracing.refusal(brace) is none) == referee.legal_braces()
+    expect pairs.filter(brace => bracing.can_add(brace)) == referee.legal_braces()
   }
 }
 
@@ -84,7 +90,7 @@ test "the referee agrees on the count, the wasted braces and what moves" (picks:
 
 test "a swap takes just what it crosses, which helps to pay for it" {
   var bracing = cottage_with("AE DH FH")
-  bracing.swap_in(bar("BD"))
+  bracing.pipe(bar("BD"))
   expect bracing.braces == bars_named("DH FH BD") and bracing.icing_left() == 0
 }
 
@@ -97,17 +103,18 @@ test "a swap that's refused says why, and takes nothing" {
   ] {
     var bracing = cottage_with(braces)
     expect bracing.crossed_by(bar(brace)).size == 1
-    expect bracing.swap_in(bar(brace)) fails reason
+    expect bracing.pipe(bar(brace)) fails reason
     expect bracing == cottage_with(braces)
   }
 }
 
 test "a swap that would raise the count is refused, though nibbling first makes way for it" {
   var bracing = cottage_with("AE DH")
-  expect bracing.swap_in(bar("BG")) fails Refusal.icing_in_way(bar("AE"))
+  expect bracing.pipe(bar("BG")) fails Refusal.count_would_rise
+  expect bracing.crossed_by(bar("BG")) == bars_named("AE DH")
   expect bracing == cottage_with("AE DH")
   for _ in 0..2 { bracing.nibble(0) }
-  bracing.swap_in(bar("BG"))
+  bracing.pipe(bar("BG"))
   expect bracing.free_motions() == 1
 }
 
@@ -120,7 +127,7 @@ test "from any icing, a player may pipe just what the referee allows, with its r
   before = Bracing.with_braces(house, referee.braces)
   for brace in every_pair(house) {
     var bracing = copy before
-    bracing.swap_in(brace) catch _ {
+    bracing.pipe(brace) catch _ {
       expect referee.after_piping(brace) is none and bracing == before
       continue
     }

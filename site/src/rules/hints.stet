@@ -26,9 +26,7 @@ fn is_only_mistake(stray: Bar, take bracing: Bracing) -> Bool {
 fn way_to_finish(take bracing: Bracing) -> List<Bar>? {
   piped_already = bracing.braces.size
   for brace in bracing.house.recipe.sorted_by(brace => bracing.house.cost(brace)) {
-    if not bracing.freedom.holds(brace) {
-      bracing.pipe(brace) catch _ { continue }
-    }
+    if not bracing.freedom.holds(brace) and bracing.can_add(brace) { bracing.add(brace) }
   }
 
   if stars_for(bracing) == 3 { bracing.braces[piped_already..] } else { none }

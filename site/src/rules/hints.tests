@@ -14,7 +14,10 @@ test "hints lead to three stars from any muddle" (number: u8, ends: List<(u8, u8
     Bracing.with_braces(house, ends.map(((one, other)) => Bar(one % size, other % size)))
   for _ in 0..bracing.braces.size + house.recipe.size {
     match hint_for(bracing) {
-      :pipe(brace) => bracing.pipe(brace)
+      :pipe(brace) => {
+        expect bracing.can_add(brace)
+        bracing.pipe(brace)
+      }
       :nibble(brace) =>
         bracing.nibble(bracing.braces.find(brace) else panic("there's no such brace"))
       :let_go => break

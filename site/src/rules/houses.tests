@@ -1,6 +1,6 @@
-import ./bracing { Bracing }
 import ./house { name_of }
 import ./referee { every_pair }
+import ./samples { braced }
 import ./survey { survey_of }
 
 test "a plan's panels become sticks, with none along the snow and none twice" {
@@ -9,8 +9,7 @@ test "a plan's panels become sticks, with none along the snow and none twice" {
 
 test "each recipe can be piped, and holds its house up with nothing wasted" {
   house = houses[each(0..houses.size)]
-  var bracing = Bracing(house)
-  for brace in house.recipe { bracing.pipe(brace) }
+  bracing = braced(house, house.recipe)
   expect bracing.passes() and bracing.wasted().is_empty()
   expect house.recipe.size == bracing.fewest_braces()
 }

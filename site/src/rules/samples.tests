@@ -37,11 +37,14 @@ pub fn cottage() -> House {
 
 pub fn bar(name: Str) -> Bar { bars_named(name)[0] }
 
-pub fn cottage_with(braces: Str) -> Bracing {
-  var bracing = Bracing(cottage())
-  for brace in bars_named(braces) { bracing.pipe(brace) }
+// The rules have to allow every one of these braces, with no swap.
+pub fn braced(house: House, braces: [Bar]) -> Bracing {
+  bracing = Bracing.with_braces(house, braces)
+  expect bracing.braces == braces
   bracing
 }
+
+pub fn cottage_with(braces: Str) -> Bracing { braced(cottage(), bars_named(braces)) }
 
 // Pipes the house this many times, in a random order and until nothing more will fit, and returns
 // each stage. Favoring short braces that stop something gets most of them near to standing.
@@ -54,7 +57,8 @@ pub fn random_bracings(house: House, times: Int) -> List<Bracing> {
     var bracing = Bracing(house)
     for brace in order {
       if bracing.freedom.holds(brace) and dice.below(5) > 0 { continue }
-      bracing.pipe(brace) catch _ { continue }
+      if not bracing.can_add(brace) { continue }
+      bracing.add(brace)
       stages[bracing.braces.map(piped => (piped.from, piped.to)).sorted()] = copy bracing
     }
   }

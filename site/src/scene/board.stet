@@ -1,9 +1,9 @@
 // The picture of the house, on which the game is played.
 import ../game
-import ../rules/bracing { Refusal }
 import ../rules/frame { Bar }
 import ../rules/geometry { board_height, board_width }
 import ../rules/house { letter, name_of }
+import ../rules/piping { Refusal }
 import ../rules/stars { stars_for }
 import ./backdrop { AboveSnow, Sky, Snow }
 import ./cheer { Sprinkles }
@@ -21,7 +21,7 @@ live tints = Tints(game.groups, game.stands and game.wasted.is_empty())
 
 // What's wrong with the brace that's about to be piped.
 live objection: Refusal? = if touch.hand.planned() is some(brace) {
-  game.bracing.swap_refusal(brace)
+  game.bracing.refusal(brace)
 } else {
   none
 }
@@ -39,7 +39,7 @@ live anchor = touch.hand.anchor
 
 pub live reachable: List<Bool> = List.filled_by(
   @house.joints.size,
-  joint => @anchor is some(start) and game.bracing.swap_refusal(Bar(start, joint)) is none,
+  joint => @anchor is some(start) and game.bracing.refusal(Bar(start, joint)) is none,
 )
 
 pub view Board() {
@@ -90,7 +90,7 @@ view Braces() {
         pose={game.pose}
         is_wasted={is_wasted}
         is_pointed_at={touch.hand.over == :brace(brace)}
-        is_in_way={@crossed.has(brace) and @objection is some(:icing_in_way(_))}
+        is_in_way={@crossed.has(brace) and @objection == :count_would_rise}
         would_go={@crossed.has(brace) and @objection is none}
       />
     </Control>

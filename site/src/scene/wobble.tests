@@ -2,7 +2,7 @@ import ../rules/bracing { Bracing }
 import ../rules/house { House, bars_named }
 import ../rules/houses { houses }
 import ../rules/referee { Referee, every_pair }
-import ../rules/samples { random_bracings, sample_houses }
+import ../rules/samples { braced, random_bracings, sample_houses }
 
 fn Wobble.furthest_sag(self) -> F64 {
   var furthest = 0.0
@@ -67,9 +67,8 @@ fn Wobble.change_in(self, pair: Bar) -> F64 {
 }
 
 fn piped(name: Str, braces: Str) -> Bracing {
-  var bracing = Bracing(houses.first_where(house => house.name == name) else panic("no such house"))
-  for brace in bars_named(braces) { bracing.pipe(brace) }
-  bracing
+  house = houses.first_where(house => house.name == name) else panic("no such house")
+  braced(house, bars_named(braces))
 }
 
 test "however a motion is left free, the house sags, and only in ways that are free" {

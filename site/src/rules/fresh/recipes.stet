@@ -22,7 +22,7 @@ pub fn cheapest_recipe(house: House) -> List<Bar>? {
   var choices = List<Bar>()
   for to in 0..house.joints.size {
     for from in 0..to {
-      if bare.refusal(Bar(from, to)) is none { choices.push(Bar(from, to)) }
+      if bare.can_add(Bar(from, to)) { choices.push(Bar(from, to)) }
     }
   }
 

@@ -1,7 +1,7 @@
 // Why a swap loses no icing: each brace is either left on the house or put back in the bag.
 import ../frame { Bar }
 import ../house { House }
-import ../swaps { crosses_nothing, icing_in, refund, uncrossed }
+import ../piping { crosses_nothing, icing_in, refund, uncrossed }
 
 pub proof fn a_swap_splits_the_icing(house: House, piped: [Bar], brace: Bar) {
   require brace.to < house.joints.size
