@@ -9,6 +9,7 @@ import ./links { BrowserCopier, Copier }
 import ./oven { Oven }
 import ./progress
 import ./rules/stars { stars_for }
+import ./scene/aim
 import ./scene/board { Board }
 import ./scene/touch
 import ./village { Village }
@@ -60,8 +61,8 @@ task warn_while_unsaved {
 }
 
 fn what_to_say() -> Text {
-  if touch.hand.planned() is some(brace) { return words.about_planned(brace, game.bracing) }
-  if touch.hand.anchor is some(start) { return words.while_piping(start, board.reachable) }
+  if aim.brace is some(brace) { return words.while_aiming(brace, aim.refusal, game.bracing) }
+  if aim.anchor is some(start) { return words.while_piping(start, aim.reachable) }
   is_perfect = game.stands and stars_for(game.bracing) == 3
   is_village_done = progress.total_stars == progress.most_stars
   if is_perfect and is_village_done and game.id is :village(_) { return words.finale }

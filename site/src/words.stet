@@ -41,8 +41,8 @@ pub fn while_piping(start: Size, has_ring: [Bool]) -> Text {
   "No brace can start at {letter(start)} just now. Tap it again to stop."
 }
 
-pub fn about_planned(brace: Bar, bracing: Bracing) -> Text {
-  if bracing.refusal(brace) is some(refusal) { return why_not(brace, refusal, bracing) }
+pub fn while_aiming(brace: Bar, refusal: Refusal?, bracing: Bracing) -> Text {
+  if refusal is some(reason) { return why_not(brace, reason, bracing) }
   crossed = bracing.crossed_by(brace)
   instead = if crossed.is_empty() { "" } else { ", in place of {listed(crossed)}" }
   "Brace {name_of(brace)} takes {bracing.house.cost(brace)} cm of icing{instead}."

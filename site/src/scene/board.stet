@@ -1,10 +1,9 @@
 // The picture of the house, on which the game is played.
 import ../game
-import ../rules/frame { Bar }
 import ../rules/geometry { board_height, board_width }
 import ../rules/house { letter, name_of }
-import ../rules/piping { Refusal }
 import ../rules/stars { stars_for }
+import ./aim
 import ./backdrop { AboveSnow, Sky, Snow }
 import ./cheer { Sprinkles }
 import ./hand { Thing }
@@ -19,31 +18,8 @@ live house = game.bracing.house
 // The candy stripes wait until no brace is wasted, since they'd hide a red one.
 live tints = Tints(game.groups, game.stands and game.wasted.is_empty())
 
-// What's wrong with the brace that's about to be piped.
-live objection: Refusal? = if touch.hand.planned() is some(brace) {
-  game.bracing.refusal(brace)
-} else {
-  none
-}
-
-// The icing that it would take the place of, if there's no objection.
-live crossed: List<Bar> = if touch.hand.planned() is some(brace) {
-  game.bracing.crossed_by(brace)
-} else {
-  []
-}
-
-// Judging a swap works the motions out again, so it's done once for each anchor, and not at each
-// frame or each move of the pointer.
-live anchor = touch.hand.anchor
-
-pub live reachable: List<Bool> = List.filled_by(
-  @house.joints.size,
-  joint => @anchor is some(start) and game.bracing.refusal(Bar(start, joint)) is none,
-)
-
 pub view Board() {
-  live window_in_way: Size? = if @objection is some(:window_in_way(at)) { at } else { none }
+  live window_in_way: Size? = if aim.refusal is some(:window_in_way(at)) { at } else { none }
 
   <svg
     id="board"
@@ -90,8 +66,8 @@ view Braces() {
         pose={game.pose}
         is_wasted={is_wasted}
         is_pointed_at={touch.hand.over == :brace(brace)}
-        is_in_way={@crossed.has(brace) and @objection == :count_would_rise}
-        would_go={@crossed.has(brace) and @objection is none}
+        is_in_way={aim.crossed.has(brace) and aim.refusal == :count_would_rise}
+        would_go={aim.crossed.has(brace) and aim.refusal is none}
       />
     </Control>
   }
@@ -99,7 +75,7 @@ view Braces() {
 
 view Gumdrops() {
   for at, joint in @house.joints key at {
-    is_anchor = @anchor == at
+    is_anchor = aim.anchor == at
     is_loose = game.marked_loose.has(Size(at))
     state = if is_loose { ", loose" } else { "" }
     <Control thing={:gumdrop(at)} label="Gumdrop {letter(at)}{state}" is_pressed={is_anchor}>
@@ -115,23 +91,23 @@ view Gumdrops() {
 }
 
 fn ring_for(joint: Size) -> Ring {
-  start = @anchor else return if touch.hand.over == :gumdrop(joint) { :chosen } else { :bare }
+  start = aim.anchor else return if touch.hand.over == :gumdrop(joint) { :chosen } else { :bare }
   if joint == start { return :chosen }
-  if @objection == :gumdrop_in_way(joint) { return :blocking }
-  if @reachable[joint] { :reachable } else { :bare }
+  if aim.refusal == :gumdrop_in_way(joint) { return :blocking }
+  if aim.reachable[joint] { :reachable } else { :bare }
 }
 
 view Piping() {
-  start = game.pose.spots[@anchor else return]
+  start = game.pose.spots[aim.anchor else return]
   end = if touch.hand.over is :gumdrop(joint) {
     game.pose.spots[joint]
   } else {
     touch.tip else start
   }
 
-  cost = touch.hand.planned().map(brace => @house.cost(brace))
+  cost = aim.brace.map(brace => @house.cost(brace))
 
-  <Nozzle start={start} end={end} cost={cost} is_refused={@objection is not none}/>
+  <Nozzle start={start} end={end} cost={cost} is_refused={aim.refusal is not none}/>
 }
 
 // The board follows the pointer itself, so this is for the keyboard and for a screen reader.
