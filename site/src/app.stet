@@ -12,6 +12,7 @@ import ./rules/stars { stars_for }
 import ./scene/aim
 import ./scene/board { Board }
 import ./scene/touch
+import ./totals
 import ./village { Village }
 import ./words
 
@@ -31,7 +32,7 @@ view Page() {
       <h1>"Icing Holds It Up"</h1>
       <p id="total">
         <i class="star earned"></i>
-        "{progress.total_stars} of {progress.most_stars}"
+        "{totals.village_stars} of {totals.most_village_stars}"
         <span class="sr-only">" stars"</span>
       </p>
       <Help/>
@@ -64,7 +65,7 @@ fn what_to_say() -> Text {
   if aim.brace is some(brace) { return words.while_aiming(brace, aim.refusal, game.bracing) }
   if aim.anchor is some(start) { return words.while_piping(start, aim.reachable) }
   is_perfect = game.stands and stars_for(game.bracing) == 3
-  is_village_done = progress.total_stars == progress.most_stars
+  is_village_done = totals.village_stars == totals.most_village_stars
   if is_perfect and is_village_done and game.id is :village(_) { return words.finale }
   words.about(game.news, game.bracing, game.wasted)
 }

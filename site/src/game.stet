@@ -6,20 +6,20 @@ import ./rules/catalog { HouseId }
 import ./rules/frame { Bar }
 import ./rules/groups { rigid_groups }
 import ./rules/hints { hint_for }
-import ./rules/house { House }
 import ./rules/stars { stars_for }
 import ./scene/pose { Pose }
 import ./scene/sway
 import ./words { News }
 
 pub var id = first_to_open()
-pub var draft = as_it_was_left(first_to_open().house())
+
+live saved_icing = progress.icing_on(@id)
+
+pub var draft = Draft(@id.house(), @saved_icing)
 pub var news = if links.followed() == :broken { News.broken_link } else { News.quiet }
 
 // The other houses that this tab has had open.
 var set_aside = Map<HouseId, Draft>()
-
-live saved_icing = progress.icing_on(@id.title())
 
 pub live bracing = @draft.bracing()
 pub live groups = rigid_groups(@bracing.freedom)
@@ -36,7 +36,7 @@ pub live pose = if sway.pose.homes.is_empty() {
 }
 
 task begin {
-  if links.followed() is :to(name) { progress.note_opened(name.title()) }
+  if links.followed() is :to(_) { progress.note_opened(@id) }
   sway.introduce(@bracing.freedom)
 }
 
@@ -44,7 +44,7 @@ task follow_other_tabs {
   restart on @saved_icing
 
   if @draft.seen == @saved_icing { return }
-  @draft = as_it_was_left(@bracing.house)
+  @draft = Draft(@bracing.house, @saved_icing)
   @news = :changed_elsewhere
   sway.hold_anew(@bracing.freedom)
 }
@@ -53,8 +53,6 @@ fn first_to_open() -> HouseId {
   if links.followed() is :to(name) { :fresh(name) } else { progress.last_opened() }
 }
 
-fn as_it_was_left(house: House) -> Draft { Draft(house, progress.icing_on(house.name)) }
-
 pub fn open(chosen: HouseId) {
   @set_aside[@id] = @draft
   @id = chosen
@@ -62,11 +60,11 @@ pub fn open(chosen: HouseId) {
   // Steps from before another tab's change could erase its work.
   @draft = match @set_aside.swap_remove(chosen) {
     some(kept) if kept.seen == @saved_icing => kept
-    else => as_it_was_left(chosen.house())
+    else => Draft(chosen.house(), @saved_icing)
   }
 
   @news = :quiet
-  progress.note_opened(@bracing.house.name)
+  progress.note_opened(@id)
   links.forget()
   sway.introduce(@bracing.freedom)
 }
@@ -111,7 +109,7 @@ pub fn ask_for_hint() {
 
 pub fn let_go() {
   @news = :let_go
-  progress.note_stars(@bracing.house.name, stars_for(@bracing))
+  progress.note_stars(@id, stars_for(@bracing))
   sway.let_go(@bracing.freedom)
 }
 
@@ -129,5 +127,5 @@ fn show_new_icing() {
 // If this tab has missed another's save, that one wins, and follow_other_tabs then shows it.
 fn save() {
   icing = @draft.to_save()
-  if progress.replace_icing(@bracing.house.name, @draft.seen, icing) { @draft.seen = icing }
+  if progress.replace_icing(@id, @draft.seen, icing) { @draft.seen = icing }
 }

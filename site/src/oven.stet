@@ -7,6 +7,7 @@ import ./doubles
 import ./game
 import ./progress
 import ./rules/fresh/names { BadEntry, Kind, Name, read_number }
+import ./totals
 import ./village { StarRow }
 
 var is_open = false
@@ -25,7 +26,7 @@ pub view Oven() {
     <b>"Fresh from the oven"</b>
     <span id="fresh-total">
       <i class="star earned"></i>
-      {progress.fresh_stars.with_noun("fresh star", "fresh stars")}
+      {totals.fresh_stars.with_noun("fresh star", "fresh stars")}
     </span>
   </button>
   if @is_open {
@@ -115,12 +116,12 @@ table why_not(reason: BadEntry) -> Str {
 
 view Shelf() {
   <h3>"Your fresh houses"</h3>
-  if progress.fresh_houses.is_empty() {
+  if totals.fresh_houses.is_empty() {
     <p>"Each one where you have icing or stars will be here."</p>
   }
   <ul class="shelf">
-    for name in progress.fresh_houses key name.slug() {
-      stars = progress.best_stars(name.title())
+    for name in totals.fresh_houses key name.slug() {
+      stars = progress.best_stars(:fresh(name))
       <li>
         <button
           aria-description="{stars} of 3 stars"

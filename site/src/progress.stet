@@ -4,8 +4,6 @@ import storage
 import ./draft { Icing }
 import ./rules/catalog { HouseId }
 import ./rules/frame { Bar }
-import ./rules/fresh/names { Name, every_name }
-import ./rules/houses { houses }
 import ./rules/stars { Stars }
 
 // Houses go by name, so that the village can be rearranged. `attempts` is where earlier versions
@@ -30,8 +28,6 @@ fn bars_of(ends: [(Size, Size)]) -> List<Bar> { ends.map(((from, to)) => Bar(fro
 
 fn ends_of(bars: [Bar]) -> List<(Size, Size)> { bars.map(bar => (bar.from, bar.to)) }
 
-pub const most_stars = 3 * houses.size
-
 live saved = storage.slot("icing-holds-it-up", Progress {}, shows_notice: false)
 
 // A browser keeps just one of two saves that come at once under one key, so each house has its own.
@@ -44,36 +40,28 @@ live other_tabs = storage.watch(house_prefix, on.outside_change: catch_up())
 
 pub live has_failed = @saved.has_failed or not @unsaved.is_empty()
 
-pub live total_stars = houses.sum(house => best_stars(house.name))
-
-// Those where there's icing or a star, by size and then by number.
-pub live fresh_houses: List<Name> = every_name.filter(
-  name => best_stars(name.title()) > 0 or not icing_on(name.title()).braces.is_empty()
-)
-
-pub live fresh_stars = @fresh_houses.sum(name => best_stars(name.title()))
-
 pub fn last_opened() -> HouseId { HouseId.titled(@saved.value.open_house) else :village(0) }
 
-pub fn best_stars(house: Str) -> Stars { attempt_on(house).best_stars }
+pub fn best_stars(id: HouseId) -> Stars { attempt_on(id).best_stars }
 
-pub fn icing_on(house: Str) -> Icing { attempt_on(house).icing() }
+pub fn icing_on(id: HouseId) -> Icing { attempt_on(id).icing() }
 
-fn attempt_on(house: Str) -> Attempt {
+fn attempt_on(id: HouseId) -> Attempt {
+  house = id.title()
   @unsaved.get(house) else @stored.get(house) else @saved.value.attempts.get(house) else Attempt {}
 }
 
-pub fn note_opened(house: Str) {
-  @saved.change(it => it.open_house = house)
+pub fn note_opened(id: HouseId) {
+  @saved.change(it => it.open_house = id.title())
   catch_up()
 }
 
 // Saves nothing, and returns false, if the house's icing is no longer what the caller has seen.
-pub fn replace_icing(house: Str, seen: Icing, icing: Icing) -> Bool {
+pub fn replace_icing(id: HouseId, seen: Icing, icing: Icing) -> Bool {
   catch_up()
-  if icing_on(house) != seen { return false }
-  save(house, Attempt {
-    ..attempt_on(house),
+  if icing_on(id) != seen { return false }
+  save(id.title(), Attempt {
+    ..attempt_on(id),
     braces: ends_of(icing.braces),
     cleared: ends_of(icing.cleared),
     changes: icing.changes,
@@ -82,10 +70,10 @@ pub fn replace_icing(house: Str, seen: Icing, icing: Icing) -> Bool {
   true
 }
 
-pub fn note_stars(house: Str, stars: Stars) {
+pub fn note_stars(id: HouseId, stars: Stars) {
   catch_up()
-  if stars > best_stars(house) {
-    save(house, Attempt { ..attempt_on(house), best_stars: stars })
+  if stars > best_stars(id) {
+    save(id.title(), Attempt { ..attempt_on(id), best_stars: stars })
   }
 }
 

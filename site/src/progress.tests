@@ -1,6 +1,7 @@
 import test_tabs { css, open_blank_tab, open_tab }
 import ./playing { advice, bars_with, figures, follow_hints, open_house, pipe, text_of }
 import ./rules/house { name_of }
+import ./rules/houses { houses }
 
 with test_tabs
 

@@ -23,7 +23,7 @@ pub fn HouseId.title(self) -> Text {
 }
 
 pub fn HouseId.house(self) -> House {
-  // Icing is looked up by the title, and saved by the house's name.
+  // The card shows the house's name, and the browser saves its icing under the title.
   claim result.name == @title()
 
   match self {
