@@ -4,15 +4,7 @@ import ./rules/bracing { Bracing }
 import ./rules/frame { Bar }
 import ./rules/house { House }
 import ./rules/piping { Refusal }
-
-// What's saved of a house's icing.
-pub data Icing {
-  braces: List<Bar> = [],
-  // The braces that Start over took, if that's what left the house bare.
-  cleared: List<Bar> = [],
-  // Counting the changes shows up even one that another tab has since taken back.
-  changes: Int = 0,
-}
+import ./saves/attempt { Attempt, bars_of, ends_of }
 
 // What was cleared is part of each step, so a Start over that's redone is as safe as the first.
 data Stage { bracing: Bracing, cleared: List<Bar> = [] }
@@ -20,15 +12,16 @@ data Stage { bracing: Bracing, cleared: List<Bar> = [] }
 pub type Draft {
   now: Stage,
   history: History<Stage> = History<Stage>.new(),
-  // The saved icing, as this tab last read or wrote it.
-  pub seen: Icing,
+  // The save, as this tab last read or wrote its icing.
+  seen: Attempt,
 }
   claim @history.max_steps > 0
 
 // The only step that comes with saved icing is a Start over.
-pub fn Draft.new(house: House, saved: Icing) -> Draft {
+pub fn Draft.new(house: House, saved: Attempt) -> Draft {
   was_cleared = saved.braces.is_empty()
-  bracing = Bracing.with_braces(house, if was_cleared { saved.cleared } else { saved.braces })
+  braces = bars_of(if was_cleared { saved.cleared } else { saved.braces })
+  bracing = Bracing.with_braces(house, braces)
   var draft = Draft { now: Stage { bracing }, seen: saved }
   if was_cleared { draft.start_over() }
   draft
@@ -36,9 +29,18 @@ pub fn Draft.new(house: House, saved: Icing) -> Draft {
 
 pub fn Draft.bracing(self) -> read Bracing { @now.bracing }
 
-// What to save in place of the icing that was seen.
-pub fn Draft.to_save(self) -> Icing {
-  Icing { braces: @now.bracing.braces, cleared: @now.cleared, changes: @seen.changes + 1 }
+// Whether no other tab has changed the icing since. One that has only earned stars doesn't count.
+pub fn Draft.is_up_to_date(self, saved: Attempt) -> Bool {
+  (saved.braces, saved.cleared, saved.changes) == (@seen.braces, @seen.cleared, @seen.changes)
+}
+
+// If this tab has missed another's change, that one wins, and the save is left as it is.
+pub fn Draft.save_to(edit self, edit saved: Attempt) {
+  if not @is_up_to_date(saved) { return }
+  saved.braces = ends_of(@now.bracing.braces)
+  saved.cleared = ends_of(@now.cleared)
+  saved.changes += 1
+  @seen = saved
 }
 
 pub fn Draft.pipe(edit self, brace: Bar) fails Refusal {

@@ -13,9 +13,9 @@ import ./words { News }
 
 pub var id = first_to_open()
 
-live saved_icing = progress.icing_on(@id)
+live saved = progress.attempt_on(@id)
 
-pub var draft = Draft(@id.house(), @saved_icing)
+pub var draft = Draft(@id.house(), @saved)
 pub var news = if links.followed() == :broken { News.broken_link } else { News.quiet }
 
 // The other houses that this tab has had open.
@@ -41,10 +41,10 @@ task begin {
 }
 
 task follow_other_tabs {
-  restart on @saved_icing
+  restart on @saved
 
-  if @draft.seen == @saved_icing { return }
-  @draft = Draft(@bracing.house, @saved_icing)
+  if @draft.is_up_to_date(@saved) { return }
+  @draft = Draft(@bracing.house, @saved)
   @news = :changed_elsewhere
   sway.hold_anew(@bracing.freedom)
 }
@@ -59,8 +59,8 @@ pub fn open(chosen: HouseId) {
 
   // Steps from before another tab's change could erase its work.
   @draft = match @set_aside.swap_remove(chosen) {
-    some(kept) if kept.seen == @saved_icing => kept
-    else => Draft(chosen.house(), @saved_icing)
+    some(kept) if kept.is_up_to_date(@saved) => kept
+    else => Draft(chosen.house(), @saved)
   }
 
   @news = :quiet
@@ -109,7 +109,8 @@ pub fn ask_for_hint() {
 
 pub fn let_go() {
   @news = :let_go
-  progress.note_stars(@id, stars_for(@bracing))
+  stars = stars_for(@bracing)
+  progress.change(@id, attempt => attempt.best_stars = max(attempt.best_stars, stars))
   sway.let_go(@bracing.freedom)
 }
 
@@ -124,8 +125,7 @@ fn show_new_icing() {
   sway.hold_anew(@bracing.freedom)
 }
 
-// If this tab has missed another's save, that one wins, and follow_other_tabs then shows it.
+// If another tab's change wins, follow_other_tabs then shows it.
 fn save() {
-  icing = @draft.to_save()
-  if progress.replace_icing(@id, @draft.seen, icing) { @draft.seen = icing }
+  progress.change(@id, attempt => @draft.save_to(edit attempt))
 }

@@ -121,7 +121,7 @@ view Shelf() {
   }
   <ul class="shelf">
     for name in totals.fresh_houses key name.slug() {
-      stars = progress.best_stars(:fresh(name))
+      stars = progress.attempt_on(:fresh(name)).best_stars
       <li>
         <button
           aria-description="{stars} of 3 stars"

@@ -1,32 +1,13 @@
 // What the browser remembers: the open house, and each house's icing and best stars.
 import json { Json }
 import storage
-import ./draft { Icing }
 import ./rules/catalog { HouseId }
-import ./rules/frame { Bar }
-import ./rules/stars { Stars }
+import ./saves/attempt { Attempt }
 
 // Houses go by name, so that the village can be rearranged. `attempts` is where earlier versions
 // saved them all. It's never changed, and stands in for a house that has no key of its own yet.
 data Progress { open_house: Text = "", attempts: Map<Text, Attempt> = Map() }
 Progress is Json
-
-data Attempt {
-  braces: List<(Size, Size)> = [],
-  best_stars: Stars = 0,
-  cleared: List<(Size, Size)> = [],
-  changes: Int = 0,
-}
-
-Attempt is Json { is_saved = true }
-
-fn Attempt.icing(self) -> Icing {
-  Icing { braces: bars_of(@braces), cleared: bars_of(@cleared), changes: @changes }
-}
-
-fn bars_of(ends: [(Size, Size)]) -> List<Bar> { ends.map(((from, to)) => Bar(from, to)) }
-
-fn ends_of(bars: [Bar]) -> List<(Size, Size)> { bars.map(bar => (bar.from, bar.to)) }
 
 live saved = storage.slot("icing-holds-it-up", Progress {}, shows_notice: false)
 
@@ -42,11 +23,7 @@ pub live has_failed = @saved.has_failed or not @unsaved.is_empty()
 
 pub fn last_opened() -> HouseId { HouseId.titled(@saved.value.open_house) else :village(0) }
 
-pub fn best_stars(id: HouseId) -> Stars { attempt_on(id).best_stars }
-
-pub fn icing_on(id: HouseId) -> Icing { attempt_on(id).icing() }
-
-fn attempt_on(id: HouseId) -> Attempt {
+pub fn attempt_on(id: HouseId) -> Attempt {
   house = id.title()
   @unsaved.get(house) else @stored.get(house) else @saved.value.attempts.get(house) else Attempt {}
 }
@@ -56,25 +33,12 @@ pub fn note_opened(id: HouseId) {
   catch_up()
 }
 
-// Saves nothing, and returns false, if the house's icing is no longer what the caller has seen.
-pub fn replace_icing(id: HouseId, seen: Icing, icing: Icing) -> Bool {
+// The change is made to the newest attempt that any tab has saved.
+pub fn change(id: HouseId, make_change: fn(edit Attempt)) {
   catch_up()
-  if icing_on(id) != seen { return false }
-  save(id.title(), Attempt {
-    ..attempt_on(id),
-    braces: ends_of(icing.braces),
-    cleared: ends_of(icing.cleared),
-    changes: icing.changes,
-  })
-
-  true
-}
-
-pub fn note_stars(id: HouseId, stars: Stars) {
-  catch_up()
-  if stars > best_stars(id) {
-    save(id.title(), Attempt { ..attempt_on(id), best_stars: stars })
-  }
+  var attempt = attempt_on(id)
+  make_change(edit attempt)
+  if attempt != attempt_on(id) { save(id.title(), attempt) }
 }
 
 // Takes in what other tabs have saved, and tries again to save what the browser has refused.

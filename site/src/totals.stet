@@ -5,12 +5,13 @@ import ./rules/houses { houses }
 
 pub const most_village_stars = 3 * houses.size
 
-pub live village_stars = List.filled_by(houses.size, at => progress.best_stars(:village(at))).sum()
+pub live village_stars =
+  List.filled_by(houses.size, at => progress.attempt_on(:village(at)).best_stars).sum()
 
 // Those where there's icing or a star, by size and then by number.
-pub live fresh_houses: List<Name> = every_name.filter(
-  name => progress.best_stars(:fresh(name)) > 0
-    or not progress.icing_on(:fresh(name)).braces.is_empty()
-)
+pub live fresh_houses: List<Name> = every_name.filter(name => {
+  attempt = progress.attempt_on(:fresh(name))
+  attempt.best_stars > 0 or not attempt.braces.is_empty()
+})
 
-pub live fresh_stars = @fresh_houses.sum(name => progress.best_stars(:fresh(name)))
+pub live fresh_stars = @fresh_houses.sum(name => progress.attempt_on(:fresh(name)).best_stars)

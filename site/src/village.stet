@@ -9,7 +9,7 @@ import ./scene/pose { Pose }
 pub view Village() {
   <nav aria-label="Houses">
     for number, house in houses key number {
-      stars = progress.best_stars(:village(number))
+      stars = progress.attempt_on(:village(number)).best_stars
       <button
         class.lit={stars > 0}
         aria-description="{stars} of 3 stars"
