@@ -1,35 +1,26 @@
-// What the browser remembers: the open house, and each house's icing and best stars.
-import json { Json }
+// What the browser remembers: the open house, and each house's icing and best stars. Houses are
+// saved by their titles, so that the village can be rearranged.
 import storage
 import ./rules/catalog { HouseId }
 import ./saves/attempt { Attempt }
+import ./saves/game_key
+import ./saves/house_keys
+import ./saves/latest
 
-// Houses go by name, so that the village can be rearranged. `attempts` is where earlier versions
-// saved them all. It's never changed, and stands in for a house that has no key of its own yet.
-data Progress { open_house: Text = "", attempts: Map<Text, Attempt> = Map() }
-Progress is Json
+live other_tabs = storage.watch(house_keys.prefix, on.outside_change: catch_up())
 
-live saved = storage.slot("icing-holds-it-up", Progress {}, shows_notice: false)
+pub live has_failed = game_key.has_failed or latest.has_failed
 
-// A browser keeps just one of two saves that come at once under one key, so each house has its own.
-const house_prefix = "icing-holds-it-up/"
+pub fn last_opened() -> HouseId { HouseId.titled(game_key.open_house) else :village(0) }
 
-var stored = read_houses()
-var unsaved = Map<Text, Attempt>()
-
-live other_tabs = storage.watch(house_prefix, on.outside_change: catch_up())
-
-pub live has_failed = @saved.has_failed or not @unsaved.is_empty()
-
-pub fn last_opened() -> HouseId { HouseId.titled(@saved.value.open_house) else :village(0) }
-
+// What an earlier version saved stands in for a house that hasn't been played since.
 pub fn attempt_on(id: HouseId) -> Attempt {
-  house = id.title()
-  @unsaved.get(house) else @stored.get(house) else @saved.value.attempts.get(house) else Attempt {}
+  title = id.title()
+  latest.attempt_on(title) else game_key.old_attempt_on(title) else Attempt {}
 }
 
 pub fn note_opened(id: HouseId) {
-  @saved.change(it => it.open_house = id.title())
+  game_key.save_open_house(id.title())
   catch_up()
 }
 
@@ -38,36 +29,14 @@ pub fn change(id: HouseId, make_change: fn(edit Attempt)) {
   catch_up()
   var attempt = attempt_on(id)
   make_change(edit attempt)
-  if attempt != attempt_on(id) { save(id.title(), attempt) }
+  if attempt != attempt_on(id) { latest.save(id.title(), attempt) }
 }
 
-// Takes in what other tabs have saved, and tries again to save what the browser has refused.
+// Brings this tab and the browser level. A tab that slept has missed the others' saves, and there's
+// no word of when a browser has room again, so this is done at every chance. Reading comes first,
+// so that a retry never wipes out another tab's save.
 pub fn catch_up() {
-  before = replace(edit @stored, read_houses())
-  for house, attempt in replace(edit @unsaved, Map()) {
-    if @stored.get(house) == before.get(house) { save(house, attempt) }
-  }
-
-  if @saved.has_failed {
-    @saved.change(_ => {})
-  }
-}
-
-fn save(house: Str, attempt: Attempt) {
-  if Storage.set(:local, "{house_prefix}{house}", json.encode(attempt)) {
-    @stored[house] = attempt
-  } else {
-    @unsaved[house] = attempt
-  }
-}
-
-fn read_houses() -> Map<Text, Attempt> {
-  var attempts = Map<Text, Attempt>()
-  for key in Storage.keys(:local) {
-    house = key.strip_prefix(house_prefix) else continue
-    text = Storage.get(:local, key) else continue
-    attempts[house] = json.try_decode<Attempt>(text) else continue
-  }
-
-  attempts
+  latest.read_again()
+  latest.retry()
+  game_key.retry()
 }
