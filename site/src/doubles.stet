@@ -2,6 +2,7 @@
 // may be under the pointer by then, so it's caught on its way down to the page.
 import browser
 import vectors { Vec2, vec2 }
+import ./presses
 
 const longest_gap = 500ms
 
@@ -10,48 +11,49 @@ const furthest_slip = 24.0
 
 data Click { release: MouseEvent, time: MonotonicTime }
 
-// The end of the latest press, or none if a key or a screen reader made it.
-var release: MouseEvent? = none
+type Double = not_expected | expected(first: Click) | being_dropped
 
-var first: Click? = none
-var is_dropping = false
+var double = Double.not_expected
 
 // Asks for that, if the press that's being handled is a click or a tap.
 pub fn count_once() {
-  if @release is some(release) { @first = Click { release, time: Clock.monotonic() } }
+  if presses.latest is :by_pointer(release) {
+    @double = :expected(Click { release, time: Clock.monotonic() })
+  }
 }
 
+// A press begins with its pointerdown and ends with its click. presses.stet lists all its events.
 task drop_second_clicks {
-  document.on_pointerdown(event => {
-    @is_dropping = @first.take() is some(click)
-      and time_of(event) - click.time < longest_gap
-      and (place_of(event) - place_of(click.release)).length() <= furthest_slip
-    if @is_dropping { event.stop_propagation() }
-  }, capture: true)
-
-  // This would move the focus, or select a word.
-  document.on_mousedown(event => if @is_dropping { event.prevent_default() }, capture: true)
-
-  document.on_pointerup(event => @release = event, capture: true)
-
-  // A screen reader's press mimics a mouse's, but its mouseup has no count. Nor has a key's click.
-  document.on_mouseup(event => if event.detail == 0 { always_count() }, capture: true)
-  document.on_click(event => {
-    if event.detail == 0 { always_count() }
-    if not replace(edit @is_dropping, false) { return }
-    event.stop_propagation()
-
-    // This would choose a size, or send the oven's form.
-    event.prevent_default()
-  }, capture: true)
-
-  // Escape closes a dialog with no click at all.
-  document.on_keydown(_ => @release = none, capture: true)
-
+  document.on_pointerdown(event => begin_press(event), capture: true)
+  document.on_mousedown(event => keep_focus(event), capture: true)
+  document.on_click(event => end_press(event), capture: true)
   await until false
 }
 
-fn always_count() { (@release, @is_dropping) = (none, false) }
+fn begin_press(down: MouseEvent) {
+  is_second_half = @double is :expected(first)
+    and time_of(down) - first.time < longest_gap
+    and (place_of(down) - place_of(first.release)).length() <= furthest_slip
+  @double = if is_second_half { :being_dropped } else { :not_expected }
+  if is_second_half { down.stop_propagation() }
+}
+
+// Left to itself, the browser would move the focus, or select a word.
+fn keep_focus(down: MouseEvent) {
+  if @double is :being_dropped { down.prevent_default() }
+}
+
+fn end_press(click: MouseEvent) {
+  if @double is not :being_dropped { return }
+  @double = :not_expected
+
+  // A key or a screen reader always counts.
+  if not presses.is_pointer_click(click) { return }
+  click.stop_propagation()
+
+  // Left to itself, the browser would choose a size, or send the oven's form.
+  click.prevent_default()
+}
 
 // A page that's baking a house hears of a press late. Stamps aren't on the Clock, so the delay is
 // measured against a new event's.

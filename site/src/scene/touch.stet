@@ -2,6 +2,7 @@
 import vectors { vec2 }
 import ../doubles
 import ../game
+import ../presses
 import ../rules/frame { Bar }
 import ../rules/geometry { board_width }
 import ./hand { Hand, Thing }
@@ -36,7 +37,7 @@ var pointer: Int? = none
 var is_press_on_brace = false
 
 pub fn press(event: PointerEvent) {
-  if not has_place(event) { return }
+  if not presses.is_pointer_on_board(event) { return }
   if event.button != 0 or @pointer is not none { cancel() }
   if event.button != 0 { return }
   @pointer = event.id
@@ -84,12 +85,8 @@ pub fn tap(thing: Thing) {
 
 // A pointer's click has already been followed, from its press to its release.
 pub fn click(thing: Thing, event: PointerEvent) {
-  if event.click_count == 0 or not has_place(event) { tap(thing) }
+  if not presses.is_pointer_click_on_board(event) { tap(thing) }
 }
-
-// A screen reader's press on a shape comes as a mouse's would, but at the window's very corner,
-// where the board never is.
-fn has_place(event: PointerEvent) -> Bool { event.client_x != 0.0 or event.client_y != 0.0 }
 
 // The keyboard can't point, so its focus shows what a swap would take before Enter takes it.
 pub fn focus(thing: Thing) {
