@@ -22,6 +22,12 @@ pub fn count_once() {
   }
 }
 
+// Opens or closes a dialog, which counts once either way.
+pub fn set_open(edit is_open: Bool, to: Bool) {
+  count_once()
+  is_open = to
+}
+
 // A press begins with its pointerdown and ends with its click. presses.stet lists all its events.
 task drop_second_clicks {
   document.on_pointerdown(event => begin_press(event), capture: true)

@@ -8,21 +8,16 @@ import ./doubles
 pub view Help() {
   var is_open = false
 
-  fn set_open(to: Bool) {
-    doubles.count_once()
-    @is_open = to
-  }
-
   <button
     class="ghost icon"
     aria-label="How to play"
     data-tip="How to play"
-    on.click={set_open(true)}
+    on.click={doubles.set_open(edit @is_open, true)}
   >
     <Icon name={icons.circle_question_mark}/>
   </button>
   if @is_open {
-    <dialog.Dialog aria-labelledby="help-title" on.close={set_open(false)}>
+    <dialog.Dialog aria-labelledby="help-title" on.close={doubles.set_open(edit @is_open, false)}>
       <h2 id="help-title" tabindex="-1" autofocus>"How to play"</h2>
       <Steps/>
       <p>
@@ -37,7 +32,9 @@ pub view Help() {
       </p>
       <shortcuts.Sheet commands={commands.bindings}/>
       <footer>
-        <button class="primary" on.click={set_open(false)}>"Back to the house"</button>
+        <button class="primary" on.click={doubles.set_open(edit @is_open, false)}>
+          "Back to the house"
+        </button>
       </footer>
     </dialog.Dialog>
   }

@@ -20,7 +20,7 @@ pub view Oven() {
     aria-label="Fresh from the oven"
     aria-describedby="fresh-total"
     aria-haspopup="dialog"
-    on.click={set_open(true)}
+    on.click={doubles.set_open(edit @is_open, true)}
   >
     <Icon name={icons.flame}/>
     <b>"Fresh from the oven"</b>
@@ -30,7 +30,7 @@ pub view Oven() {
     </span>
   </button>
   if @is_open {
-    <dialog.Dialog aria-labelledby="oven-title" on.close={set_open(false)}>
+    <dialog.Dialog aria-labelledby="oven-title" on.close={doubles.set_open(edit @is_open, false)}>
       <h2 id="oven-title">"Fresh from the oven"</h2>
       <Order/>
       <Shelf/>
@@ -38,13 +38,9 @@ pub view Oven() {
   }
 }
 
-fn set_open(to: Bool) {
-  doubles.count_once()
-  @is_open = to
-}
-
+// commands.open asks for a double click to count once, which covers closing the oven too.
 fn serve(name: Name) {
-  set_open(false)
+  @is_open = false
   commands.open(:fresh(name))
 }
 
@@ -102,7 +98,7 @@ view Order() {
       if @refusal is some(reason) { {why_not(reason)} }
     </p>
     <footer>
-      <button type="button" on.click={set_open(false)}>"Close"</button>
+      <button type="button" on.click={doubles.set_open(edit @is_open, false)}>"Close"</button>
       <button class="primary">"Open"</button>
     </footer>
   </form>
