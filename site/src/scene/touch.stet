@@ -6,21 +6,9 @@ import ../presses
 import ../rules/frame { Bar }
 import ../rules/geometry { board_width }
 import ./hand { Hand, Thing }
-import ./pose { Spot, box_near }
+import ./hits
+import ./pose { Spot }
 import ./sway
-import ./tags { tag_reach, tag_spot }
-
-// A gumdrop wins over the braces that meet at it, and is easy to hit where there are none.
-const gumdrop_core = 28.0
-const brace_reach = 20.0
-const gumdrop_reach = 48.0
-
-// An "eat me" tag wins over all of those, apart from a gumdrop that's drawn on top of it.
-const gumdrop_radius = 17.0
-
-// The mark under a loose gumdrop is part of it, just as far across and down as sweets.css draws it.
-const mark_reach: Spot = vec2(20.0, 32.0)
-const phone_scale = 1.3
 
 // An arrow key tugs as hard as a drag of this length.
 const key_tug_length = 150.0
@@ -33,7 +21,9 @@ pub var tip: Spot? = none
 // Only the pointer that went down last is followed, so a second finger calls off the first's brace.
 var pointer: Int? = none
 
-// This holds even for a press that only ends a half-piped brace, since a second one would nibble.
+// Whether the pointer went down on a brace or its tag, so that its release can ask for a double
+// click to count once. That's so even if it only calls off a half-piped brace, since a second click
+// would then nibble.
 var is_press_on_brace = false
 
 pub fn press(event: PointerEvent) {
@@ -41,9 +31,9 @@ pub fn press(event: PointerEvent) {
   if event.button != 0 or @pointer is not none { cancel() }
   if event.button != 0 { return }
   @pointer = event.id
-  @is_press_on_brace = brace_at(spot_at(event)) is not none
+  @is_press_on_brace = hits.brace_at(spot_at(event)) is not none
   @tip = spot_at(event)
-  match thing_at(spot_at(event)) {
+  match hits.thing_at(spot_at(event), @hand) {
     :gumdrop(joint) if game.is_let_go => sway.grab(joint, spot_at(event))
     thing => begin(thing)
   }
@@ -52,7 +42,7 @@ pub fn press(event: PointerEvent) {
 pub fn follow(event: PointerEvent) {
   if @pointer is some(id) and id != event.id { return }
   @tip = spot_at(event)
-  @hand.move_to(thing_at(spot_at(event)))
+  @hand.move_to(hits.thing_at(spot_at(event), @hand))
   sway.pull(spot_at(event))
 }
 
@@ -130,33 +120,3 @@ fn finish() {
 }
 
 fn spot_at(event: PointerEvent) -> Spot { vec2(event.x, event.y) * F64(board_width) / event.width }
-
-fn thing_at(spot: Spot) -> Thing {
-  if @hand.anchor is none and brace_at(spot) is some(brace) { return :brace(brace) }
-  if game.pose.gumdrop_near(spot, gumdrop_reach) is some(joint) {
-    :gumdrop(joint)
-  } else {
-    :nothing
-  }
-}
-
-fn brace_at(spot: Spot) -> Bar? {
-  if tag_at(spot) is some(brace) { return brace }
-  if game.pose.gumdrop_near(spot, gumdrop_core) is not none or is_on_mark(spot) { return none }
-  game.pose.bar_near(game.bracing.braces, spot, brace_reach)
-}
-
-fn tag_at(spot: Spot) -> Bar? {
-  if game.pose.gumdrop_near(spot, gumdrop_radius) is not none { return none }
-  centers = game.wasted.map(brace => tag_spot(brace, game.bracing.house, game.pose))
-  box_near(centers, spot, tag_reach).map(at => game.wasted[at])
-}
-
-fn is_on_mark(spot: Spot) -> Bool {
-  if game.marked_loose.is_empty() { return false }
-  reach = mark_reach * if Window.matches_media("(max-width: 36rem)") { phone_scale } else { 1.0 }
-  game.marked_loose.any(joint => {
-    offset = spot - game.pose.spots[joint]
-    offset.x.abs() <= reach.x and 0.0 <= offset.y <= reach.y
-  })
-}
