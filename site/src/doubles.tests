@@ -1,9 +1,7 @@
 import test_tabs { BoundingBox, BrowserTab, css, open_tab, wait }
 import ./playing {
-  advice, bars_with, click_at, figures, follow_hints, open_house, pipe, point, text_of,
+  advice, bars_with, click_at, figures, follow_hints, icing_on, open_house, pipe, point, text_of,
 }
-import ./rules/house { name_of }
-import ./watching { drawn_on }
 
 with test_tabs
 
@@ -91,8 +89,7 @@ fn hit_window(tab: BrowserTab, x: F64, y: F64, is_finger: Bool) {
 }
 
 fn state_of(tab: BrowserTab) -> Text {
-  braces = drawn_on(tab).braces.map(name_of).join(" ")
-  "{braces}, {tab.count(css(".nozzle"))} begun, {tab.screen()}"
+  "{icing_on(tab)}, {tab.count(css(".nozzle"))} begun, {tab.screen()}"
 }
 
 test "a double click or tap anywhere along a brace or its tag does just what one does" {

@@ -1,7 +1,7 @@
 import clock { FakeClock }
 import test_tabs { BrowserTab, css, open_blank_tab, open_tab, wait }
 import time
-import ./playing { advice, figures, follow_hints, open_house, pipe, take_hint, text_of }
+import ./playing { advice, braces_on, figures, follow_hints, open_house, pipe, take_hint, text_of }
 import ./rules/fresh/baking { bake }
 import ./rules/fresh/taster { greedy_endings }
 import ./rules/house { name_of }
@@ -158,7 +158,7 @@ test "a fresh house keeps its own icing and Undo, through a reload and among tab
   tab = open_tab("/")
   open_house(tab, "Manor No. 8")
   for _ in 0..2 { expect take_hint(tab) }
-  both = drawn_on(tab).braces
+  both = braces_on(tab)
   tab.click("Start over")
   open_house(tab, "Cottage No. 8")
   expect tab.is_disabled("Undo") and take_hint(tab)
@@ -168,12 +168,12 @@ test "a fresh house keeps its own icing and Undo, through a reload and among tab
   open_house(tab, "Manor No. 8")
   expect tab.count(css(".brace")) == 0
   tab.click("Undo")
-  expect drawn_on(tab).braces == both and both.size == 2
+  expect braces_on(tab) == both and both.size == 2
 
   second = open_tab("/")
   open_house(second, "Manor No. 8")
   second.press_in("Nibble brace {name_of(both[0])}", "enter")
-  expect drawn_on(tab).braces == both[1..] and drawn_on(second).braces == both[1..]
+  expect braces_on(tab) == both[1..] and braces_on(second) == both[1..]
   expect tab.is_disabled("Undo")
 }
 

@@ -1,8 +1,9 @@
 // Steps and questions that the page tests share.
 import test_tabs { BoundingBox, BrowserTab, css }
 import vectors { vec2 }
+import ./rules/frame { Bar }
 import ./rules/geometry { board_width }
-import ./rules/house { letter }
+import ./rules/house { bars_named, letter, name_of }
 import ./scene/pose { Spot }
 
 // Finds a gumdrop whether or not it's called loose.
@@ -13,6 +14,11 @@ pub fn pipe(tab: BrowserTab, braces: Str) {
   for letter in braces.replace(" ", "").chars { tab.press_in(gumdrop("{letter}"), "enter") }
 }
 
+// Nibbles a brace such as "AD" with the keyboard, whether or not it's called wasted.
+pub fn nibble(tab: BrowserTab, brace: Str) {
+  tab.press_in(css("g:has(> .brace[data-bar={brace}])"), "enter")
+}
+
 // Makes the move that the hint gives, and returns false if that's to let go.
 pub fn take_hint(tab: BrowserTab) -> Bool {
   tab.press("h")
@@ -20,7 +26,7 @@ pub fn take_hint(tab: BrowserTab) -> Bool {
   if said.strip_prefix("Try a brace from ") is some(ends) {
     pipe(tab, ends.replace(" to ", "").replace(".", ""))
   } else if said.strip_prefix("The baker would nibble brace ") is some(brace) {
-    tab.press_in(css("g:has(> .brace[data-bar={brace.replace(".", "")}])"), "enter")
+    nibble(tab, brace.replace(".", ""))
   } else {
     expect said == "That can't be bettered. Let go!"
     return false
@@ -59,6 +65,17 @@ pub fn text_of(tab: BrowserTab, selector: Str) -> Text { tab.texts(css(selector)
 pub fn advice(tab: BrowserTab) -> Text { text_of(tab, "#advice") }
 
 pub fn figures(tab: BrowserTab) -> Text { text_of(tab, "#motions, #bag") }
+
+// The braces that are drawn, in the order that they were piped.
+pub fn braces_on(tab: BrowserTab) -> List<Bar> {
+  List.filled_by(tab.count(css(".brace")), at => {
+    brace = css("#board > :nth-child({at + 1} of :has(> .brace)) > .brace")
+    bars_named(tab.attribute(brace, "data-bar") else panic("a brace has no name"))[0]
+  })
+}
+
+// Their names, as in "AD CF".
+pub fn icing_on(tab: BrowserTab) -> Text { braces_on(tab).map(name_of).join(" ") }
 
 // Where a stick or a brace is drawn, as in "10.0,20.0 30.0,40.0".
 pub fn line_of(tab: BrowserTab, bar: Str) -> Text? {

@@ -1,14 +1,14 @@
 // Piping a brace across icing, on the page.
 import test_tabs { BrowserTab, css, open_tab }
-import ./playing { advice, bars_with, click_at, figures, open_house, pipe, point, text_of }
+import ./playing {
+  advice, bars_with, click_at, figures, icing_on, open_house, pipe, point, text_of,
+}
 import ./rules/frame { Bar }
 import ./rules/house { letter, name_of }
 import ./rules/samples { sample_houses }
 import ./watching { drawn_on }
 
 with test_tabs
-
-fn icing_on(tab: BrowserTab) -> Text { drawn_on(tab).braces.map(name_of).join(" ") }
 
 fn stars_on(tab: BrowserTab) -> Int {
   tab.press("g")

@@ -1,7 +1,10 @@
 // Plays one game from several tabs, and holds each of them to a plain model of it.
 import random
 import test_tabs { BrowserTab, css, open_tab }
-import ./playing { advice, bars_with, figures, follow_hints, open_house, pipe, take_hint, text_of }
+import ./playing {
+  advice, bars_with, braces_on, figures, follow_hints, icing_on, nibble, open_house, pipe,
+  take_hint, text_of,
+}
 import ./rules/house { name_of }
 import ./rules/houses { houses }
 import ./rules/referee { Referee }
@@ -43,7 +46,7 @@ test "each tab shows what the others piped, and no move or Undo takes away more 
         player.steps[number] = Steps.afresh(village[number])
       }
 
-      expect drawn_on(player.tab).braces == village[player.number].braces
+      expect braces_on(player.tab) == village[player.number].braces
       expect player.tab.is_disabled("Undo") == player.steps[player.number].past.is_empty()
       expect player.tab.is_disabled("Redo") == player.steps[player.number].future.is_empty()
     }
@@ -87,7 +90,7 @@ fn Player.change_icing(edit self, move: Move, pick: Int, edit now: Snapshot) {
     :nibble if house.braces.size > 0 => {
       brace = house.braces[pick % house.braces.size]
       @steps[@number].change(edit now, house.without(brace).braces)
-      @tab.press_in(css("g:has(> .brace[data-bar={name_of(brace)}])"), "enter")
+      nibble(@tab, name_of(brace))
     }
     :start_over => {
       @steps[@number].start_over(edit now)
@@ -198,7 +201,7 @@ test "braces that are finished in two houses at the same instant both stay" {
     expect advice(tab) == "1 motion left to stop. Tap a brace to nibble it off."
     tab.reload()
     open_house(tab, house)
-    expect drawn_on(tab).braces.map(name_of) == [brace]
+    expect icing_on(tab) == brace
   }
 }
 
@@ -208,9 +211,7 @@ type Errand = take_hint | nibble | start_over | undo | earn_stars | visit
 fn run_errand(tab: BrowserTab, errand: Errand, other_house: Str) {
   match errand {
     :take_hint => _ = take_hint(tab)
-    :nibble => if drawn_on(tab).braces.first() is some(brace) {
-      tab.press_in(css("g:has(> .brace[data-bar={name_of(brace)}])"), "enter")
-    }
+    :nibble => if braces_on(tab).first() is some(brace) { nibble(tab, name_of(brace)) }
     :start_over => tab.press("s")
     :undo => tab.press("ctrl+z")
     :earn_stars => {
@@ -222,7 +223,7 @@ fn run_errand(tab: BrowserTab, errand: Errand, other_house: Str) {
 }
 
 // The open house's icing, and the stars that it has ever earned.
-fn won_in(tab: BrowserTab) -> (List<Text>, Text) {
+fn won_in(tab: BrowserTab) -> (Text, Text) {
   is_fresh = text_of(tab, "h2").contains(" No. ")
   stars = if is_fresh {
     text_of(tab, "#fresh-total")
@@ -230,7 +231,7 @@ fn won_in(tab: BrowserTab) -> (List<Text>, Text) {
     "{tab.count(css("nav [aria-current=true] .earned"))}"
   }
 
-  (drawn_on(tab).braces.map(name_of), stars)
+  (icing_on(tab), stars)
 }
 
 test "whatever two tabs do in two houses at the same instant, each house keeps what was done in it" {
@@ -266,7 +267,7 @@ test "a brace that's begun is judged by the icing that another tab has since pip
   pipe(first, "CH E")
   expect text_of(first, ".gumdrop:has(.reachable)") == "C | G | H"
   pipe(second, "AG")
-  expect drawn_on(first).braces.map(name_of) == ["CH", "AG"]
+  expect icing_on(first) == "CH AG"
   expect text_of(first, "#bag") == "0 cm of icing left" and first.count(css(".reachable")) == 0
   expect advice(first) == "No brace can start at E just now. Tap it again to stop."
   pipe(first, "G")

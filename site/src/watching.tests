@@ -1,21 +1,16 @@
 // Reads the page as a player would, and holds what it shows to the referee's rulings.
 import test_tabs { BrowserTab, css }
-import ./playing { advice, figures, loose_on, text_of }
+import ./playing { advice, braces_on, figures, loose_on, text_of }
 import ./rules/catalog { HouseId }
 import ./rules/frame { Bar }
-import ./rules/house { bars_named, letter, name_of }
+import ./rules/house { letter, name_of }
 import ./rules/referee { Referee }
 
 // The house and the braces that are on the screen.
 pub fn drawn_on(tab: BrowserTab) -> Referee {
   name = text_of(tab, ".recipe h2")
   house = (HouseId.titled(name) else panic("no house has that name")).house()
-  braces = List.filled_by(tab.count(css(".brace")), at => {
-    brace = css("#board > :nth-child({at + 1} of :has(> .brace)) > .brace")
-    bars_named(tab.attribute(brace, "data-bar") else panic("a brace has no name"))[0]
-  })
-
-  Referee { house, braces }
+  Referee { house, braces: braces_on(tab) }
 }
 
 pub fn count_on(tab: BrowserTab) -> Int {
