@@ -58,7 +58,7 @@ const scenes = {
 async function setUp(scene) {
   const stars = { "The Sliding Roof": 3, "Baker's Cottage": 1, "Sugar Mill": 2, "Cottage No. 1": 1, "Cottage No. 2": 2 }
   const attempts = Object.fromEntries(Object.entries(stars).map(([house, best_stars]) => [house, { best_stars }]))
-  await tab.newGame({ open_house: "Baker's Cottage", attempts })
+  await tab.newGame({ openHouse: "Baker's Cottage", attempts })
   await scenes[scene]()
   return scene === "the oven" ? "dialog" : ".page"
 }

@@ -15,15 +15,14 @@ const games = [
 const inBoth = step => Promise.all(tabs.map((tab, at) => step(tab, games[at])))
 
 test("braces that are finished in two houses at the same instant both stay", async () => {
-  await tabs[0].run(() => {
-    for (const size of ["Cottage", "Manor", "Palace"]) {
-      for (let number = 1; number <= 366; number++) {
-        localStorage[`icing-holds-it-up/${size} No. ${number}`] = `{"braces":[[0,3],[2,5]],"best_stars":3}`
-      }
+  const attempts = {}
+  for (const size of ["Cottage", "Manor", "Palace"]) {
+    for (let number = 1; number <= 366; number++) {
+      attempts[`${size} No. ${number}`] = { braces: [[0, 3], [2, 5]], best_stars: 3 }
     }
-  })
+  }
 
-  await tabs[0].load()
+  await tabs[0].newGame({ attempts })
   assert.deepEqual(await tabs[0].texts("#fresh-total"), ["3,294 fresh stars"])
   tabs.push(await chromium.openTab())
   for (let round = 0; round < 5; round++) {

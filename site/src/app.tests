@@ -3,6 +3,7 @@ import ./playing { advice, bars_with, click_at, figures, gumdrop, line_of, pipe,
 import ./rules/houses { houses }
 import ./rules/referee { every_pair }
 import ./scene/tints { Tint }
+import ./storing { store_house }
 import ./watching { count_on, drawn_on, expect_truth_on }
 
 with test_tabs
@@ -259,14 +260,10 @@ test "random clicks and keys never break the page, or its three rules" {
 
 // Each house gets its recipe, or all but one brace of it, and then whatever else will fit.
 fn ice_the_village(tab: BrowserTab) {
-  var attempts = List<Text>()
   for number, house in houses {
-    braces = house.recipe[number % 2..] + every_pair(house)
-    ends = braces.map(brace => "[{brace.from},{brace.to}]").join(",")
-    attempts.push("\"{house.name}\":\{\"braces\":[{ends}]}")
+    store_house(tab, house.name, braces: house.recipe[number % 2..] + every_pair(house))
   }
 
-  tab.store(:local, "icing-holds-it-up", `{"attempts":{` + attempts.join(",") + "}}")
   tab.reload()
   expect count_on(tab) == 0
 }

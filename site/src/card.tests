@@ -3,6 +3,7 @@ import ./playing { advice, follow_hints, open_house, pipe, text_of }
 import ./rules/house { name_of }
 import ./rules/houses { houses }
 import ./rules/samples { sample_houses }
+import ./storing { store_house, store_open_house }
 
 with test_tabs
 
@@ -30,7 +31,7 @@ test "every house fits a phone's first screen, whether it's held, sags or stands
   house = sample_houses[each(0..sample_houses.size)]
   tab = open_tab("/")
   tab.resize(390, 800)
-  tab.store(:local, "icing-holds-it-up", "\{\"open_house\":\"{house.name}\"}")
+  store_open_house(tab, house.name)
   tab.reload()
   expect tab.texts(css("h2")) == [house.name]
   expect_first_screen(tab)
@@ -56,8 +57,7 @@ test "with the village done, a fresh house gets the usual verdict, and fits the 
   set_time_limit(120s)
   tab = open_tab("/")
   tab.resize(390, 800)
-  attempts = houses.map(house => "\"{house.name}\":\{\"best_stars\":3}").join(",")
-  tab.store(:local, "icing-holds-it-up", `{"attempts":{` + attempts + "}}")
+  for house in houses { store_house(tab, house.name, stars: 3) }
   tab.reload()
   open_house(tab, "Cottage No. 1")
   follow_hints(tab)

@@ -1,10 +1,9 @@
 import test_tabs { BrowserTab, css, open_blank_tab, open_tab, wait }
 import ./playing { advice, figures, follow_hints, open_house, pipe, take_hint, text_of }
+import ./storing { attempts_in, game_key }
 import ./watching { drawn_on }
 
 with test_tabs
-
-const save = "icing-holds-it-up"
 
 // Where the gumdrops, sticks and windows are drawn, with the bag and the goals.
 fn picture_on(tab: BrowserTab) -> List<Text?> {
@@ -86,12 +85,12 @@ test "a link that names no house says so, and leaves an old game as it was" {
   set_time_limit(120s)
   tab = open_blank_tab()
   game = `{"open_house":"Nutcracker Hall","attempts":{"Nutcracker Hall":{"braces":[[3,7],[6,10]],"best_stars":0,"cleared":[],"changes":2}}}`
-  tab.store(:local, save, game)
+  tab.store(:local, game_key, game)
   for slug in ["manor-0", "manor-367", "igloo-8", "manor", "", "%FF", "Sugar%20Mill"] {
     tab.visit("/?house={slug}")
     expect advice(tab) == "That link names no house, so here's Nutcracker Hall."
     expect figures(tab) == "6 free motions | 128 cm of icing left"
-    expect tab.stored(:local, save) == game and attempts_in(tab).size == 1
+    expect tab.stored(:local, game_key) == game and attempts_in(tab).size == 1
   }
 
   pipe(tab, "GL JO LQ OR PT RT")
@@ -102,17 +101,6 @@ test "a link that names no house says so, and leaves an old game as it was" {
   expect text_of(tab, "h2") == "Cottage No. 1"
   tab.reload()
   expect advice(tab) == "Drag from one gumdrop to another to pipe a brace."
-}
-
-// All that's saved, but for which house is open.
-fn attempts_in(tab: BrowserTab) -> List<Text?> {
-  saved = tab.stored(:local, save) else panic("nothing is saved")
-  var attempts: List<Text?> = [saved.cut_text(`"attempts"`).1]
-  for key in tab.stored_keys(:local) {
-    if key.starts_with("{save}/") { attempts.push(tab.stored(:local, key)) }
-  }
-
-  attempts
 }
 
 // One house would earn stars if it were let go, one has been, and one has a Start over to undo.

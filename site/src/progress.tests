@@ -1,7 +1,8 @@
 import test_tabs { css, open_blank_tab, open_tab }
 import ./playing { advice, bars_with, figures, follow_hints, open_house, pipe, text_of }
-import ./rules/house { name_of }
+import ./rules/house { bars_named, name_of }
 import ./rules/houses { houses }
+import ./storing { game_key, house_key, store_house }
 
 with test_tabs
 
@@ -47,7 +48,7 @@ test "saved braces that break the rules are left off" {
   tab = open_tab("/")
   text =
     `{"open_house":"Gone","attempts":{"The Sliding Roof":{"braces":[[0,99],[3,0],[1,2],[4,4]]}}}`
-  tab.store(:local, "icing-holds-it-up", text)
+  tab.store(:local, game_key, text)
   tab.reload()
   expect figures(tab) == "1 free motion | 39 cm of icing left"
   pipe(tab, "CF")
@@ -58,7 +59,7 @@ test "saved braces that break the rules are left off" {
 test "a game that was saved before Start over was kept opens with its stars and icing" {
   tab = open_tab("/")
   text = `{"open_house":"Nutcracker Hall","attempts":{"Nutcracker Hall":{"braces":[[3,7],[6,10]],"best_stars":2}}}`
-  tab.store(:local, "icing-holds-it-up", text)
+  tab.store(:local, game_key, text)
   tab.reload()
   expect figures(tab) == "6 free motions | 128 cm of icing left" and tab.is_disabled("Undo")
   expect text_of(tab, "#total") == "2 of 36 stars"
@@ -68,7 +69,7 @@ test "a game that was saved under one key opens whole, and none of it comes back
   set_time_limit(120s)
   tab = open_blank_tab()
   text = `{"open_house":"Manor No. 8","attempts":{"The Sliding Roof":{"braces":[[2,5],[0,3]],"best_stars":3,"cleared":[],"changes":2},"Manor No. 8":{"braces":[[8,9],[4,5]],"best_stars":0,"cleared":[],"changes":2}}}`
-  tab.store(:local, "icing-holds-it-up", text)
+  tab.store(:local, game_key, text)
   tab.visit("/")
   expect text_of(tab, "h2") == "Manor No. 8" and bars_with(tab, ".brace", "IJ EF") == "IJ EF"
   tab.press_in("Fresh from the oven", "enter")
@@ -108,7 +109,7 @@ test "a move that couldn't be saved doesn't wipe out what another tab has since 
   tab.set_storage_full(true)
   pipe(tab, "AD")
   tab.set_storage_full(false)
-  tab.store(:local, "icing-holds-it-up/The Sliding Roof", `{"braces":[[2,5]]}`, is_heard: false)
+  store_house(tab, "The Sliding Roof", braces: bars_named("CF"))
   tab.press("g")
   tab.reload()
   expect bars_with(tab, ".brace", "AD CF") == "CF"
@@ -176,7 +177,7 @@ test "a house whose save can't be read is bare, and spoils no other" {
   tab.press("g")
   open_house(tab, "Baker's Cottage")
   pipe(tab, "CH")
-  tab.store(:local, "icing-holds-it-up/Baker's Cottage", "not a save")
+  tab.store(:local, house_key("Baker's Cottage"), "not a save")
   tab.reload()
   expect figures(tab) == "2 free motions | 80 cm of icing left"
   expect text_of(tab, "#total") == "3 of 36 stars"
@@ -190,7 +191,7 @@ test "a house whose save can't be read is bare, and spoils no other" {
 test "a Start over that was saved under one key can be undone, once" {
   tab = open_blank_tab()
   text = `{"open_house":"Nutcracker Hall","attempts":{"Nutcracker Hall":{"braces":[],"best_stars":2,"cleared":[[3,7],[6,10]],"changes":3}}}`
-  tab.store(:local, "icing-holds-it-up", text)
+  tab.store(:local, game_key, text)
   tab.visit("/")
   expect figures(tab) == "8 free motions | 170 cm of icing left"
   expect text_of(tab, "#total") == "2 of 36 stars"

@@ -4,8 +4,9 @@ import ./playing {
   advice, bars_with, click_at, figures, icing_on, open_house, pipe, point, text_of,
 }
 import ./rules/frame { Bar }
-import ./rules/house { letter, name_of }
+import ./rules/house { bars_named, letter, name_of }
 import ./rules/samples { sample_houses }
+import ./storing { store_house }
 import ./watching { drawn_on }
 
 with test_tabs
@@ -157,12 +158,7 @@ test "a swap that empties the bag shows in another tab, and so does its Undo" {
 test "a swap in a tab that missed a save takes nothing, and isn't said to have happened" {
   tab = open_tab("/")
   pipe(tab, "CF")
-  tab.store(
-    :local,
-    "icing-holds-it-up/The Sliding Roof",
-    `{"braces":[[2,5],[0,3]]}`,
-    is_heard: false,
-  )
+  store_house(tab, "The Sliding Roof", braces: bars_named("CF AD"))
   pipe(tab, "DE")
   expect icing_on(tab) == "CF AD"
   expect advice(tab) == "This house's icing was changed in another tab."

@@ -5,9 +5,10 @@ import ./playing {
   advice, bars_with, braces_on, figures, follow_hints, icing_on, nibble, open_house, pipe,
   take_hint, text_of,
 }
-import ./rules/house { name_of }
+import ./rules/house { bars_named, name_of }
 import ./rules/houses { houses }
 import ./rules/referee { Referee }
+import ./storing { saved_in, store_house }
 import ./undoing { Snapshot, Steps }
 import ./watching { drawn_on, expect_truth_on }
 
@@ -108,17 +109,11 @@ fn Player.change_icing(edit self, move: Move, pick: Int, edit now: Snapshot) {
   }
 }
 
-// A tab that the browser has frozen isn't told what the others save.
 test "no move in a tab that missed a save takes away the brace that it never showed" {
   tab = open_tab("/")
   pipe(tab, "AD DE")
   tab.click("Undo")
-  tab.store(
-    :local,
-    "icing-holds-it-up/The Sliding Roof",
-    `{"braces":[[0,3],[2,5]]}`,
-    is_heard: false,
-  )
+  store_house(tab, "The Sliding Roof", braces: bars_named("AD CF"))
   match each("pipe", "nibble", "s", "ctrl+z", "ctrl+shift+z") {
     "pipe" => pipe(tab, "DE")
     "nibble" => tab.press_in("Nibble brace AD", "enter")
@@ -151,15 +146,11 @@ test "undoing Start over in a tab that missed a save shows that save, and takes 
   pipe(tab, "AD")
   tab.press("s")
   if each(false, true) { tab.reload() }
-  tab.store(:local, "icing-holds-it-up/The Sliding Roof", `{"braces":[[2,5]]}`, is_heard: false)
+  store_house(tab, "The Sliding Roof", braces: bars_named("CF"))
   tab.click("Undo")
   expect bars_with(tab, ".brace", "AD CF") == "CF" and tab.is_disabled("Undo")
   tab.reload()
   expect bars_with(tab, ".brace", "AD CF") == "CF"
-}
-
-fn saved_in(tab: BrowserTab) -> Map<Text, Text?> {
-  Map.of(tab.stored_keys(:local), key => (key, tab.stored(:local, key)))
 }
 
 // Two tabs that hear of each other's saves only when a test says so, and so are in two browsers.

@@ -130,11 +130,14 @@ class Tab {
     await this.settle()
   }
 
-  async newGame(saved = {}) {
-    await this.run(saved => {
+  // `attempts` has what's saved of each house, by its title.
+  async newGame({ openHouse, attempts = {} } = {}) {
+    await this.run((openHouse, attempts) => {
+      const key = "icing-holds-it-up"
       localStorage.clear()
-      localStorage["icing-holds-it-up"] = JSON.stringify(saved)
-    }, saved)
+      if (openHouse) localStorage[key] = JSON.stringify({ open_house: openHouse })
+      for (const title in attempts) localStorage[`${key}/${title}`] = JSON.stringify(attempts[title])
+    }, openHouse ?? null, attempts)
     await this.load()
   }
 
