@@ -5,7 +5,7 @@ import { test } from "node:test"
 import { contrast, distance, takePictures } from "./support/pictures.mjs"
 
 const pictures = takePictures({
-  bare: `wait(1s)`,
+  bare: `test_tabs.wait(1s)`,
   bareFocused: `tab.press_in("Gumdrop E", "escape")`,
   roofBraced: `pipe(tab, "CF")`,
   firm: `pipe(tab, "AD")`,

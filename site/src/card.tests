@@ -68,3 +68,20 @@ test "with the village done, a fresh house gets the usual verdict, and fits the 
   wait(1s)
   expect_first_screen(tab)
 }
+
+test "on a phone, the board and its main button fit on the screen together" {
+  set_time_limit(240s)
+  tab = open_tab("/")
+  tab.resize(360, 640)
+  tab.click("Nutcracker Hall")
+  wait(1s)
+  button = tab.bounding_box("Let go")
+  expect tab.bounding_box(css("#board")).y > -1.0 and button.y + button.height <= 640.0
+  expect not tab.overflows_horizontally(css("html"))
+}
+
+test "the bag's gauge shows the share that's left" {
+  tab = open_tab("/")
+  pipe(tab, "CF")
+  expect tab.count(css(".bag span[style*='61%']")) == 1
+}

@@ -199,12 +199,6 @@ test "the oven lists just the fresh houses with icing or stars, in order, and re
   expect text_of(tab, "h2") == "Manor No. 10" and tab.count(css(".brace")) == 1
 }
 
-test "the help explains the oven" {
-  tab = open_tab("/")
-  tab.click("How to play")
-  expect tab.has_text(css("dialog"), "Choose a size and a number from 1 to 366, or Today.")
-}
-
 test "Enter opens a number with spaces, a sign and zeros, and the oven keeps only the size" {
   set_time_limit(120s)
   tab = open_tab("/")

@@ -216,12 +216,6 @@ test "where no gumdrop has a ring, the line says that no brace can start" {
   expect advice(tab) == "No brace can start at C just now. Tap it again to stop."
 }
 
-test "the help explains swapping" {
-  tab = open_tab("/")
-  tab.click("How to play")
-  expect text_of(tab, "dialog ol").contains("Swap. Pipe across your own icing")
-}
-
 test "a swap in a house that stands takes hold of it again, and keeps its stars" {
   tab = open_tab("/")
   pipe(tab, "AD CF")

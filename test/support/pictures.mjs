@@ -4,15 +4,16 @@ import { execFileSync } from "node:child_process"
 import { readFileSync } from "node:fs"
 import { inflateSync } from "node:zlib"
 
-// Takes each of these steps in turn, in one tab, and returns a picture for each by its name.
+// Takes each of these steps in turn, in one tab, and returns a picture for each by its name. A step
+// can use the helpers in playing.tests.
 export function takePictures(steps) {
   const line = [
-    `tab = open_tab("/"); tab.set_reduced_motion(true); tab.reload()`,
+    `tab = test_tabs.open_tab("/"); tab.set_reduced_motion(true); tab.reload()`,
     `board = tab.bounding_box(css("#board")); bag = tab.bounding_box(css(".bag"))`,
     ...Object.entries(steps).map(([name, step]) => `${step}; tab.screenshot("looks-${name}")`),
     `[board.x, board.y, board.width / 800.0, bag.x, bag.y + bag.height / 2.0, bag.width]`,
   ].join("; ")
-  const output = execFileSync("stet", ["eval", "site/src/app.stet", "--for", "10m", line]).toString()
+  const output = execFileSync("stet", ["eval", "site/src/playing.tests", "--for", "10m", line]).toString()
   const places = output.match(/=> (\[.*\])/)
   assert(places, output)
   const [boardX, boardY, scale, bagX, bagY, bagWidth] = JSON.parse(places[1])

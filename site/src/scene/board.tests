@@ -1,5 +1,5 @@
 import test_tabs { css, open_tab, wait }
-import ../playing { advice, click_at, loose_on, pipe, spot_on, text_of }
+import ../playing { advice, bars_with, click_at, loose_on, pipe, point, text_of }
 
 with test_tabs
 
@@ -35,18 +35,6 @@ test "the marks follow each nibble, are explained, and go when the house is held
   expect loose_on(tab) == ""
 }
 
-test "a press on a mark is for its gumdrop, and not for a brace that runs under it" {
-  set_time_limit(120s)
-  tab = open_tab("/")
-  tab.set_reduced_motion(true)
-  tab.click("Nutcracker Hall")
-  pipe(tab, "FR")
-  tab.press("g")
-  spot = spot_on(tab, 17)
-  click_at(tab, spot.x - 10.0, spot.y + 30.0)
-  expect tab.count(css(".brace")) == 1 and tab.is_visible("Gumdrop R, loose")
-}
-
 test "the gumdrop in a brace's way is marked, and the brace is drawn as refused, with its cost" {
   set_time_limit(120s)
   tab = open_tab("/")
@@ -57,4 +45,25 @@ test "the gumdrop in a brace's way is marked, and the brace is drawn as refused,
   expect advice(tab) == "Gumdrop E is in the way."
   expect text_of(tab, ".gumdrop:has(.blocking)") == "E"
   expect text_of(tab, ".nozzle.refused text") == "53 cm"
+}
+
+test "the window in a brace's way is marked before the brace is piped" {
+  tab = open_tab("/")
+  click_at(tab, 229.0, 556.0)
+  point(tab, 577.0, 563.0)
+  expect tab.count(css(".nozzle.refused")) == 1
+  expect tab.count(css(".window.in-way")) == 1 and tab.count(css(".window.in-way .door")) == 1
+}
+
+test "two braces that hold one roof are both marked, until either is nibbled" {
+  tab = open_tab("/")
+  tab.click("Peppermint Row")
+  pipe(tab, "MN CH OP")
+  expect text_of(tab, "#motions") == "1 free motion"
+  expect bars_with(tab, ".wasted", "MN CH OP") == "MN OP"
+  expect advice(tab) == "You can do without any one of the 2 red braces. Tap one to nibble it."
+  tab.press_in("Nibble wasted brace MN", "enter")
+  expect text_of(tab, "#motions") == "1 free motion" and tab.count(css(".wasted")) == 0
+  pipe(tab, "CD")
+  expect advice(tab) == "Brace CD stops nothing. Tap it to nibble it off."
 }

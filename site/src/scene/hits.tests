@@ -1,6 +1,6 @@
 // The board works out for itself what's under the pointer. This holds that to what's drawn there.
-import test_tabs { BoundingBox, BrowserTab, css, open_tab }
-import ../playing { boxes_of, pipe, point, text_of }
+import test_tabs { BoundingBox, BrowserTab, css, open_tab, wait }
+import ../playing { bars_with, boxes_of, click_at, pipe, point, spot_on, text_of }
 import ../rules/house { letter, name_of }
 import ../rules/houses { houses }
 import ../rules/samples { random_bracings }
@@ -46,4 +46,27 @@ fn expect_tag_works(tab: BrowserTab, brace: Str) {
     point(tab, spot.x, spot.y)
     expect tab.count(css(".pointed-at[data-bar={brace}]")) == 1
   }
+}
+
+// The word "me" is nearer to FS, which is needed, than to its own brace.
+test "a click on the words \"eat me\" nibbles the red brace, and not its neighbor" {
+  set_time_limit(240s)
+  tab = open_tab("/")
+  tab.click("Nutcracker Hall")
+  pipe(tab, "FS FR FO OR")
+  wait(3s)
+  click_at(tab, 295.0, 279.0)
+  expect bars_with(tab, ".brace", "FS FR FO OR") == "FS FO OR"
+}
+
+test "a press on a mark is for its gumdrop, and not for a brace that runs under it" {
+  set_time_limit(120s)
+  tab = open_tab("/")
+  tab.set_reduced_motion(true)
+  tab.click("Nutcracker Hall")
+  pipe(tab, "FR")
+  tab.press("g")
+  spot = spot_on(tab, 17)
+  click_at(tab, spot.x - 10.0, spot.y + 30.0)
+  expect tab.count(css(".brace")) == 1 and tab.is_visible("Gumdrop R, loose")
 }

@@ -1,5 +1,5 @@
 // The rules keep a brace's middle line off the windows. This holds all that's drawn to that.
-import test_tabs { BoundingBox, BrowserTab, css, open_tab }
+import test_tabs { BoundingBox, BrowserTab, css, open_tab, wait }
 import vectors { vec2 }
 import ../playing { boxes_of, figures, open_house, pipe }
 import ../rules/frame { Bar }
@@ -79,4 +79,13 @@ test "no brace that's allowed reaches a window as it's drawn, and nor does a tag
       for pane in panes { expect pane.distance_to(spot) > radius }
     }
   }
+}
+
+test "windows are drawn where the rules have them" {
+  tab = open_tab("/")
+  wait(4s)
+  expect tab.attribute(css(".window:has(.door)"), "transform")
+    == "matrix(1.000 0.000 0.000 1.000 400.000 520.000)"
+  expect tab.attribute(css(".window:has(circle.glass)"), "transform")
+    == "matrix(1.000 0.000 0.000 1.000 400.000 288.000)"
 }

@@ -1,6 +1,6 @@
 import test_tabs { BrowserTab, css, open_tab, wait }
 import vectors { vec2 }
-import ../playing { figures, gumdrop, open_house, pipe, point, spot_on }
+import ../playing { advice, figures, gumdrop, line_of, open_house, pipe, point, spot_on }
 import ../rules/house { House, letter, name_of }
 import ../rules/houses { houses }
 import ../rules/samples { sample_houses }
@@ -121,4 +121,72 @@ test "the keep sags plainly, and its gumdrops stay wholly on the board, on a pho
   }
 
   expect deepest > 20.0
+}
+
+test "letting go sags the loose roof but not the braced walls, until the house is held again" {
+  tab = open_tab("/")
+  (eaves, ridge) = ("227.0,342.0 574.0,328.0", "309.0,165.0 487.0,173.0")
+  pipe(tab, "AD")
+  tab.click("Let go")
+  wait(3s)
+  expect advice(tab)
+    == "It sags, with 1 motion still free. Arrows mark the loose gumdrops. Tug one."
+  expect line_of(tab, "CD") == eaves and line_of(tab, "EF") != ridge
+  expect tab.count(css(".window.lit")) == 0
+  tab.click("Keep piping")
+  wait(3s)
+  expect line_of(tab, "EF") == ridge
+}
+
+test "a house that stands lights up, and sags if a brace is then nibbled" {
+  tab = open_tab("/")
+  ridge = "309.0,165.0 487.0,173.0"
+  pipe(tab, "AD CF")
+  expect advice(tab) == "Nothing can move now. Let go!"
+  tab.click("Let go")
+  wait(2s)
+  expect line_of(tab, "EF") == ridge and tab.count(css(".window.lit")) == 4
+  tab.press_in("Nibble brace CF", "enter")
+  wait(3s)
+  expect line_of(tab, "EF") != ridge and tab.count(css(".window.lit")) == 0
+}
+
+test "after letting go, a drag tugs the house either way, and pipes nothing" {
+  set_time_limit(240s)
+  tab = open_tab("/")
+  pipe(tab, "AD")
+  wait(3s)
+  at_home = tab.bounding_box(gumdrop("E")).x
+  tab.click("Let go")
+  point(tab, 309.0, 165.0)
+  tab.pointer_down()
+  point(tab, 200.0, 150.0)
+  wait(1s)
+  expect tab.bounding_box(gumdrop("E")).x < at_home - 20.0
+  point(tab, 574.0, 328.0)
+  wait(1s)
+  expect tab.bounding_box(gumdrop("E")).x > at_home + 20.0
+  tab.pointer_up()
+  expect tab.count(css(".brace")) == 1
+}
+
+test "a house slips as it's opened, unless someone has asked for less motion" {
+  tab = open_tab("/")
+  is_reduced = each(false, true)
+  tab.set_reduced_motion(is_reduced)
+  tab.click("Baker's Cottage")
+  wait(1s)
+  expect (line_of(tab, "GH") == "264.0,180.0 552.0,181.0") == is_reduced
+}
+
+test "the largest house sags, and a smaller one can be opened in the middle of that" {
+  set_time_limit(240s)
+  tab = open_tab("/")
+  tab.click("Nutcracker Hall")
+  pipe(tab, "DH GK GL JO LQ OR PT")
+  tab.click("Let go")
+  wait(2s)
+  tab.click("The Sliding Roof")
+  wait(4s)
+  expect tab.is_visible("Let go") and line_of(tab, "EF") == "309.0,165.0 487.0,173.0"
 }

@@ -1,3 +1,5 @@
+import test_tabs { css, open_tab }
+import ../playing { bars_with, pipe }
 import ../rules/bracing { Bracing }
 import ../rules/fresh/baking { bake }
 import ../rules/fresh/names { Kind, Name, every_name }
@@ -37,4 +39,25 @@ test "a palace with more than seven groups that move has a tint for each" {
   bracing = Bracing.with_braces(bake(Name { kind: :palace, number }), bars_named(braces))
   expect rigid_groups(bracing.freedom).count(group => not group.is_set) == 8
   expect_true_tints(bracing)
+}
+
+test "a braced roof is tinted as one piece, and turns mint when the walls are braced too"
+    with test_tabs {
+  tab = open_tab("/")
+  sticks = "AC BD CD CE DF EF"
+  expect bars_with(tab, "[data-tint=bare]", sticks) == sticks
+  pipe(tab, "CF")
+  expect bars_with(tab, "[data-tint=sky]", sticks) == "CD CE DF EF"
+  expect tab.count(css(".glaze[data-tint=sky]")) == 1
+  pipe(tab, "AD")
+  expect bars_with(tab, "[data-tint=mint]", sticks) == sticks
+}
+
+test "the mill's cap and its three sails each have a tint of their own" with test_tabs {
+  tab = open_tab("/")
+  tab.click("Sugar Mill")
+  sticks = "AC BD CD CE DE EF EG FG EH EI HI EJ EK JK"
+  groups = Tint.all.map(tint => bars_with(tab, "[data-tint={tint.name}]", sticks))
+  expect groups.filter(group => group != "").sorted()
+    == ["AC BD", "CD CE DE", "EF EG FG", "EH EI HI", "EJ EK JK"]
 }
