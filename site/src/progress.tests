@@ -1,8 +1,8 @@
 import test_tabs { css, open_blank_tab, open_tab }
 import ./playing { advice, bars_with, figures, follow_hints, open_house, pipe, text_of }
-import ./rules/house { bars_named, name_of }
+import ./rules/house { name_of }
 import ./rules/houses { houses }
-import ./storing { game_key, house_key, store_house }
+import ./storing { game_key, house_key }
 
 with test_tabs
 
@@ -104,17 +104,6 @@ test "the page says so while it can't save, and saves every house once it can" {
   expect text_of(tab, "#total") == "3 of 36 stars"
 }
 
-test "a move that couldn't be saved doesn't wipe out what another tab has since saved" {
-  tab = open_tab("/")
-  tab.set_storage_full(true)
-  pipe(tab, "AD")
-  tab.set_storage_full(false)
-  store_house(tab, "The Sliding Roof", braces: bars_named("CF"))
-  tab.press("g")
-  tab.reload()
-  expect bars_with(tab, ".brace", "AD CF") == "CF"
-}
-
 test "the game goes on while nothing can be saved, and is saved once there's room" {
   tab = open_tab("/")
   tab.set_storage_full(true)
@@ -146,29 +135,6 @@ test "the whole village can be finished, and its finale doesn't follow me to a f
   tab.press("g")
   expect advice(tab) == "It stands, on the least icing possible. Three stars!"
   expect text_of(tab, "#total") == "36 of 36 stars"
-}
-
-test "two tabs that play at once keep each other's stars" {
-  (one, other) = (open_tab("/"), open_tab("/"))
-  other.click("Baker's Cottage")
-  pipe(one, "AD CF")
-  pipe(other, "CE EG")
-  one.click("Let go")
-  other.click("Let go")
-  expect text_of(one, "h2") == "The Sliding Roof"
-  expect text_of(one, "#total") == "5 of 36 stars" and text_of(other, "#total") == "5 of 36 stars"
-}
-
-test "a tab that was left open doesn't wipe out the icing that's piped in another" {
-  forgotten = open_tab("/")
-  forgotten.click("Nutcracker Hall")
-  other = open_tab("/")
-  pipe(other, "DH GK GL JO LQ OR PT")
-  other.close()
-  expect advice(forgotten) == "This house's icing was changed in another tab."
-  pipe(forgotten, "RT")
-  forgotten.reload()
-  expect text_of(forgotten, "#motions") == "0 free motions"
 }
 
 test "a house whose save can't be read is bare, and spoils no other" {
@@ -214,15 +180,4 @@ test "a game is stored as just these texts" {
     `icing-holds-it-up/Baker's Cottage {"braces":[],"best_stars":0,"cleared":[[2,7]],"changes":2}`,
     `icing-holds-it-up/The Sliding Roof {"braces":[[0,3],[2,5]],"best_stars":3,"cleared":[],"changes":2}`,
   ]
-}
-
-test "stars that another tab earns in this house leave its Undo and its line alone" {
-  (first, second) = (open_tab("/"), open_tab("/"))
-  pipe(first, "AD CF")
-  second.press("g")
-  expect text_of(first, "#total") == "3 of 36 stars"
-  expect advice(first) == "Nothing can move now. Let go!"
-  first.click("Undo")
-  first.reload()
-  expect bars_with(first, ".brace", "AD CF") == "AD" and text_of(first, "#total") == "3 of 36 stars"
 }

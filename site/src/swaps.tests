@@ -4,9 +4,8 @@ import ./playing {
   advice, bars_with, click_at, figures, icing_on, open_house, pipe, point, text_of,
 }
 import ./rules/frame { Bar }
-import ./rules/house { bars_named, letter, name_of }
+import ./rules/house { letter, name_of }
 import ./rules/samples { sample_houses }
-import ./storing { store_house }
 import ./watching { drawn_on }
 
 with test_tabs
@@ -138,30 +137,6 @@ test "a window is in a swap's way, and the refusal is no step" {
   expect icing_on(tab) == "CF" and figures(tab) == "1 free motion | 49 cm of icing left"
   tab.click("Undo")
   expect icing_on(tab) == "" and tab.is_disabled("Undo")
-}
-
-test "a swap that empties the bag shows in another tab, and so does its Undo" {
-  first = open_tab("/")
-  first.click("Baker's Cottage")
-  second = open_tab("/")
-  pipe(first, "AG BF")
-  expect text_of(first, "#bag") == "11 cm of icing left"
-  pipe(first, "CH")
-  for tab in [first, second] {
-    expect icing_on(tab) == "AG CH" and figures(tab) == "0 free motions | 0 cm of icing left"
-  }
-
-  first.click("Undo")
-  for tab in [first, second] { expect icing_on(tab) == "AG BF" }
-}
-
-test "a swap in a tab that missed a save takes nothing, and isn't said to have happened" {
-  tab = open_tab("/")
-  pipe(tab, "CF")
-  store_house(tab, "The Sliding Roof", braces: bars_named("CF AD"))
-  pipe(tab, "DE")
-  expect icing_on(tab) == "CF AD"
-  expect advice(tab) == "This house's icing was changed in another tab."
 }
 
 test "a swap that would raise the count has no ring, is refused, and says what to nibble" {

@@ -1,4 +1,4 @@
-// Plays one game from several tabs, and holds each of them to a plain model of it.
+// One game in several tabs. The first test holds each of them to a plain model of it.
 import random
 import test_tabs { BrowserTab, css, open_tab }
 import ./playing {
@@ -263,4 +263,73 @@ test "a brace that's begun is judged by the icing that another tab has since pip
   expect advice(first) == "No brace can start at E just now. Tap it again to stop."
   pipe(first, "G")
   expect advice(first) == "That takes 27 cm, and the bag has 0 cm left."
+}
+
+test "two tabs that play at once keep each other's stars" {
+  (one, other) = (open_tab("/"), open_tab("/"))
+  other.click("Baker's Cottage")
+  pipe(one, "AD CF")
+  pipe(other, "CE EG")
+  one.click("Let go")
+  other.click("Let go")
+  expect text_of(one, "h2") == "The Sliding Roof"
+  expect text_of(one, "#total") == "5 of 36 stars" and text_of(other, "#total") == "5 of 36 stars"
+}
+
+test "stars that another tab earns in this house leave its Undo and its line alone" {
+  (first, second) = (open_tab("/"), open_tab("/"))
+  pipe(first, "AD CF")
+  second.press("g")
+  expect text_of(first, "#total") == "3 of 36 stars"
+  expect advice(first) == "Nothing can move now. Let go!"
+  first.click("Undo")
+  first.reload()
+  expect bars_with(first, ".brace", "AD CF") == "AD" and text_of(first, "#total") == "3 of 36 stars"
+}
+
+test "a tab that was left open doesn't wipe out the icing that's piped in another" {
+  forgotten = open_tab("/")
+  forgotten.click("Nutcracker Hall")
+  other = open_tab("/")
+  pipe(other, "DH GK GL JO LQ OR PT")
+  other.close()
+  expect advice(forgotten) == "This house's icing was changed in another tab."
+  pipe(forgotten, "RT")
+  forgotten.reload()
+  expect text_of(forgotten, "#motions") == "0 free motions"
+}
+
+test "a move that couldn't be saved doesn't wipe out what another tab has since saved" {
+  tab = open_tab("/")
+  tab.set_storage_full(true)
+  pipe(tab, "AD")
+  tab.set_storage_full(false)
+  store_house(tab, "The Sliding Roof", braces: bars_named("CF"))
+  tab.press("g")
+  tab.reload()
+  expect bars_with(tab, ".brace", "AD CF") == "CF"
+}
+
+test "a swap that empties the bag shows in another tab, and so does its Undo" {
+  first = open_tab("/")
+  first.click("Baker's Cottage")
+  second = open_tab("/")
+  pipe(first, "AG BF")
+  expect text_of(first, "#bag") == "11 cm of icing left"
+  pipe(first, "CH")
+  for tab in [first, second] {
+    expect icing_on(tab) == "AG CH" and figures(tab) == "0 free motions | 0 cm of icing left"
+  }
+
+  first.click("Undo")
+  for tab in [first, second] { expect icing_on(tab) == "AG BF" }
+}
+
+test "a swap in a tab that missed a save takes nothing, and isn't said to have happened" {
+  tab = open_tab("/")
+  pipe(tab, "CF")
+  store_house(tab, "The Sliding Roof", braces: bars_named("CF AD"))
+  pipe(tab, "DE")
+  expect icing_on(tab) == "CF AD"
+  expect advice(tab) == "This house's icing was changed in another tab."
 }
