@@ -4,20 +4,21 @@ import ./fresh/names { Name }
 import ./house { House }
 import ./houses { houses }
 
-pub type Place = Size where it < houses.size
+// Where a house is in the village's row, counting from 0.
+pub type VillageIndex = Size where it < houses.size
 
-pub type HouseId = village(Place) | fresh(Name)
+pub type HouseId = village(VillageIndex) | fresh(Name)
 
 pub fn HouseId.titled(title: Str) -> HouseId? {
   claim if result is some(id) { id.title() == title }
 
-  if houses.find_where(house => house.name == title) is some(place) { return :village(place) }
+  if houses.find_where(house => house.name == title) is some(index) { return :village(index) }
   :fresh(try Name.titled(title))
 }
 
 pub fn HouseId.title(self) -> Text {
   match self {
-    :village(place) => houses[place].name
+    :village(index) => houses[index].name
     :fresh(name) => name.title()
   }
 }
@@ -27,14 +28,14 @@ pub fn HouseId.house(self) -> House {
   claim result.name == @title()
 
   match self {
-    :village(place) => houses[place]
+    :village(index) => houses[index]
     :fresh(name) => bake(name)
   }
 }
 
 pub fn HouseId.next(self) -> HouseId {
   match self {
-    :village(place) if place + 1 < houses.size => :village(place + 1)
+    :village(index) if index + 1 < houses.size => :village(index + 1)
     :village(_) => :fresh(Name { kind: :cottage, number: 1 })
     :fresh(name) => :fresh(name.next())
   }

@@ -1,4 +1,4 @@
-// A house is a puzzle as it comes out of the oven, before any icing.
+// A house is a puzzle before any icing, whether it's in the village or fresh.
 import ./contact { are_crossing, enters_box, enters_disc }
 import ./frame { Bar, Joint }
 import ./geometry { Millimeters, Point, Segment }

@@ -15,7 +15,7 @@ pub const houses: List<House> = [
   tall_fir,
   marzipan_keep,
   nutcracker_hall,
-].map(plan => plan.bake())
+].map(plan => plan.build())
 
 const sliding_roof = Plan {
   name: "The Sliding Roof",

@@ -43,5 +43,5 @@ test "the survey does notice a coincidence" {
     windows: [],
   }
 
-  expect survey_of(upright.bake()).coincidences.has("DF")
+  expect survey_of(upright.build()).coincidences.has("DF")
 }

@@ -17,7 +17,7 @@ pub data Plan {
   recipe: Text,
 }
 
-pub fn Plan.bake(self) -> House {
+pub fn Plan.build(self) -> House {
   joints = @gumdrops.map(((x, y)) => Joint { at: Point { x, y }, is_stuck: y >= snow_line })
   var sticks = List<Bar>()
   for side in @panels.flat_map(sides) {

@@ -31,7 +31,7 @@ pub fn bake_from(seed: Int, name: Name) -> House? {
 
   plan = try sketch(name.kind, seed)
   var house = House {
-    ..plan.bake(),
+    ..plan.build(),
     name: name.title(),
     story: story_of(name.kind),
     bag: ample_bag,

@@ -34,7 +34,7 @@ fn choose_details(layout: Int, name: Name, earlier: [House]) -> (Int, House)? {
   for attempt in 0..seeds_per_layout {
     if attempt > last_sound + patience { break }
     seed = layout * seeds_per_layout + attempt
-    building = (sketch(name.kind, seed) else continue).bake()
+    building = (sketch(name.kind, seed) else continue).build()
     fault = fault_in(name.kind, building)
     if fault == :wrong_size or is_recent(building, earlier) { break }
     if fault is not none or not stands_out(building, earlier) { continue }

@@ -1,4 +1,5 @@
-// Says what's wrong with a building, going by the ticket and not by the code that sketched it.
+// Says what's wrong with a building. Its limits are written out here, and not taken from the code
+// that sketched it.
 import ../../scene/pose { Pose, spot_of }
 import ../geometry { Point }
 import ../house { House, Opening, Shape }

@@ -7,7 +7,7 @@ test "each of the 1,098 names is found by its title and by its link" {
   }
 }
 
-test "a name is written as the ticket has it" {
+test "a name is written one way on its card, and another in its link" {
   name = Name { kind: :manor, number: 8 }
   expect name.title() == "Manor No. 8" and name.slug() == "manor-8"
 }

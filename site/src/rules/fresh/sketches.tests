@@ -5,7 +5,7 @@ import ./inspector { fault_in }
 fn first_sound_house(kind: Kind) -> House {
   for seed in 0..100_000_000 by seeds_per_layout {
     plan = sketch(kind, seed) else continue
-    if fault_in(kind, plan.bake()) is none { return plan.bake() }
+    if fault_in(kind, plan.build()) is none { return plan.build() }
   }
 
   panic("no seed makes a sound building")
@@ -40,5 +40,5 @@ test "the inspector notices a building that's been spoiled" {
 // This was Manor No. 7 at first. G, H and I are level, and the wobble kept them so.
 test "the inspector notices three gumdrops in a straight line" {
   plan = sketch(:manor, 163096) else panic("that seed makes a building")
-  expect fault_in(:manor, plan.bake()) == :gumdrops_in_line
+  expect fault_in(:manor, plan.build()) == :gumdrops_in_line
 }

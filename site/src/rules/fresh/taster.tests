@@ -34,7 +34,7 @@ pub fn flaw_in(kind: Kind, house: House) -> Flaw? {
   none
 }
 
-// One centimeter would be enough for the ticket, but would feel like bad luck.
+// Missing the third star by one centimeter would feel like bad luck, so it has to be by two.
 fn is_too_easy(house: House) -> Bool {
   greedy_endings(Referee { house: copy house })
     .any(ending => ending.free_motions() == 0 and ending.excess_icing() < 2)
@@ -59,7 +59,7 @@ fn deepest_sag(take wobble: Wobble) -> F64 {
   wobble.pose.sag()
 }
 
-// The ticket says that it always works in ten of them.
+// It always works in the village's other ten houses.
 test "piping the cheapest brace never works in the barn, and depends on a tie in the observatory" {
   house = houses[each(0..houses.size)]
   outcomes = Set.of(greedy_endings(Referee { house }).map(ending => ending.goals()[2]))

@@ -10,7 +10,7 @@ const margin = 17
 
 // The door goes in the room whose left foot is `foot`. It's none if the door doesn't fit there.
 pub fn glazed(take plan: Plan, foot: Size, edit dice: Dice) -> Plan? {
-  var house = plan.bake()
+  var house = plan.build()
   porch =
     house.panels.first_where(panel => panel.corners[0] == foot) else panic("a foot has a room")
   if not add_if_clear(door_in(porch, house, edit dice), edit house) { return none }
