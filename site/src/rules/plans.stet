@@ -1,12 +1,9 @@
 // A short way to write a house down.
-import ./frame { Bar, Joint }
+import ./building { Building }
 import ./geometry { Millimeters, Point }
 import ./house { House, Opening, Panel, bars_named, joints_named }
 
-// A gumdrop that's this far down is stuck in the snow.
-pub const snow_line = 550
-
-// The gumdrops are lettered in order. Each side of a panel is a stick, unless it lies on the snow.
+// The gumdrops are lettered in order.
 pub data Plan {
   name: Text,
   story: Text,
@@ -18,29 +15,8 @@ pub data Plan {
 }
 
 pub fn Plan.build(self) -> House {
-  joints = @gumdrops.map(((x, y)) => Joint { at: Point { x, y }, is_stuck: y >= snow_line })
-  var sticks = List<Bar>()
-  for side in @panels.flat_map(sides) {
-    is_on_snow = joints[side.from].is_stuck and joints[side.to].is_stuck
-    if not is_on_snow and not sticks.has(side) { sticks.push(side) }
-  }
-
-  recipe = bars_named(@recipe)
-  House {
-    name: @name,
-    story: @story,
-    joints,
-    sticks,
-    panels: @panels,
-    windows: @windows,
-    bag: @bag,
-    recipe,
-  }
-}
-
-fn sides(panel: Panel) -> List<Bar> {
-  corners = panel.corners
-  List.filled_by(corners.size, at => Bar(corners[at], corners[(at + 1) % corners.size]))
+  Building(@gumdrops, @panels, windows: @windows)
+    .to_house(@name, @story, @bag, recipe: bars_named(@recipe))
 }
 
 pub fn wall(corners: Str) -> Panel { Panel { finish: :wall, corners: joints_named(corners) } }

@@ -29,14 +29,8 @@ pub fn bake_from(seed: Int, name: Name) -> House? {
   claim if result is some(house) { is_enough(house.recipe, house) }
   claim if result is some(house) { 10 <= house.bag - house.least_icing() <= 30 }
 
-  plan = try sketch(name.kind, seed)
-  var house = House {
-    ..plan.build(),
-    name: name.title(),
-    story: story_of(name.kind),
-    bag: ample_bag,
-  }
-
+  building = try sketch(name.kind, seed)
+  var house = building.to_house(name.title(), story_of(name.kind), ample_bag)
   house.recipe = try cheapest_recipe(house)
   house.bag = house.least_icing() + 10 + seed.floor_mod(21)
   house

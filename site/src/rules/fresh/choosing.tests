@@ -5,7 +5,7 @@ import ../house { Finish, House }
 import ./baking { bake_from }
 import ./inspector { fault_in }
 import ./names { Kind, Name, last_number }
-import ./sketches { seeds_per_layout, sketch }
+import ./sketches { seeds_per_layout, sketched_house }
 import ./taster { flaw_in }
 
 // A house's rooms and roofs are arranged as in none of this many before it.
@@ -34,7 +34,7 @@ fn choose_details(layout: Int, name: Name, earlier: [House]) -> (Int, House)? {
   for attempt in 0..seeds_per_layout {
     if attempt > last_sound + patience { break }
     seed = layout * seeds_per_layout + attempt
-    building = (sketch(name.kind, seed) else continue).build()
+    building = sketched_house(name.kind, seed) else continue
     fault = fault_in(name.kind, building)
     if fault == :wrong_size or is_recent(building, earlier) { break }
     if fault is not none or not stands_out(building, earlier) { continue }

@@ -1,9 +1,9 @@
 // Draws a building from a seed. Most seeds make a poor one, and seeds.stet lists those that don't.
 //
 // A change here, or in what this imports, changes the houses that people have saved and shared.
+import ../building { Building }
 import ../geometry { Millimeters, board_width }
 import ../house { Panel }
-import ../plans { Plan }
 import ./dice { Dice }
 import ./layouts { Layout, Roof, Room }
 import ./names { Kind }
@@ -30,8 +30,8 @@ type Sketch {
   keystones: Map<Corner, Size> = Map(),
 }
 
-// The plan has no name, bag or recipe yet. It's none if the seed's building can't be put up.
-pub fn sketch(kind: Kind, seed: Int) -> Plan? {
+// It's none if the seed's building can't be put up.
+pub fn sketch(kind: Kind, seed: Int) -> Building? {
   layout = Layout(kind, seed / seeds_per_layout)
   var dice = Dice(seed)
   var drawing = Sketch { layout }, panels = List<Panel>()
@@ -48,8 +48,7 @@ pub fn sketch(kind: Kind, seed: Int) -> Plan? {
     gumdrops.push((try Millimeters.of(x), try Millimeters.of(y)))
   }
 
-  plan = Plan { name: "", story: "", gumdrops, panels, windows: [], bag: 0, recipe: "" }
-  glazed(plan, drawing.gumdrop(layout.porch, 0), edit dice)
+  glazed(Building(gumdrops, panels), drawing.gumdrop(layout.porch, 0), edit dice)
 }
 
 // As in the village, each gumdrop is a little out of true, so that bars seldom line up, and each

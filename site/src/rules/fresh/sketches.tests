@@ -2,10 +2,15 @@ import ../house { House }
 import ../plans { round_window }
 import ./inspector { fault_in }
 
+// The inspector asks the referee, who only judges houses. Neither reads a name or a story.
+pub fn sketched_house(kind: Kind, seed: Int) -> House? {
+  (try sketch(kind, seed)).to_house("", "", 0)
+}
+
 fn first_sound_house(kind: Kind) -> House {
   for seed in 0..100_000_000 by seeds_per_layout {
-    plan = sketch(kind, seed) else continue
-    if fault_in(kind, plan.build()) is none { return plan.build() }
+    house = sketched_house(kind, seed) else continue
+    if fault_in(kind, house) is none { return house }
   }
 
   panic("no seed makes a sound building")
@@ -20,8 +25,8 @@ test "each size has a seed whose building passes inspection, as that size alone"
 }
 
 test "any seed can be sketched, and its door stands in the snow" (kind: Kind, seed: u32) {
-  plan = sketch(kind, seed) else return
-  door = plan.windows[0]
+  building = sketch(kind, seed) else return
+  door = building.windows[0]
   expect door.shape == :door and door.center.y + door.half_height == 560
 }
 
@@ -39,6 +44,6 @@ test "the inspector notices a building that's been spoiled" {
 
 // This was Manor No. 7 at first. G, H and I are level, and the wobble kept them so.
 test "the inspector notices three gumdrops in a straight line" {
-  plan = sketch(:manor, 163096) else panic("that seed makes a building")
-  expect fault_in(:manor, plan.build()) == :gumdrops_in_line
+  house = sketched_house(:manor, 163096) else panic("that seed makes a building")
+  expect fault_in(:manor, house) == :gumdrops_in_line
 }
