@@ -1,5 +1,6 @@
 // The page as a whole. Each part of it has its own tests, beside its code.
-import test_tabs { BrowserTab, css, open_tab }
+import test_tabs { BrowserTab, css, open_tab, wait }
+import ./playing { advice, figures, text_of }
 import ./rules/houses { houses }
 import ./rules/referee { every_pair }
 import ./storing { store_house }
@@ -11,6 +12,31 @@ test "the first house is drawn from its plan" {
   tab = open_tab("/")
   expect tab.texts(css(".gumdrop")) == ["A", "B", "C", "D", "E", "F"]
   expect tab.count(css(".stick")) == 6 and tab.count(css(".window")) == 4
+}
+
+test "the first house is won just as README.md says" {
+  set_time_limit(120s)
+  tab = open_tab("/")
+  expect text_of(tab, "h2") == "The Sliding Roof"
+  expect figures(tab) == "2 free motions | 80 cm of icing left"
+  click_slowly(tab, ["Let go"])
+  expect advice(tab).starts_with("It sags")
+  click_slowly(tab, ["Keep piping", "Gumdrop C", "Gumdrop F"])
+  expect figures(tab) == "1 free motion | 49 cm of icing left"
+  click_slowly(tab, ["Gumdrop A", "Gumdrop D"])
+  expect figures(tab) == "0 free motions | 8 cm of icing left"
+  expect tab.count(css(".stick[data-tint=mint]")) == 6
+  click_slowly(tab, ["Let go"])
+  expect tab.count(css(".window.lit")) == 4
+  expect advice(tab) == "It stands, on the least icing possible. Three stars!"
+}
+
+// Quick clicks in one place would count once.
+fn click_slowly(tab: BrowserTab, targets: [Str]) {
+  for target in targets {
+    tab.click(target)
+    wait(1s)
+  }
 }
 
 test "random clicks and keys never break the page, or its three rules" {
