@@ -34,7 +34,7 @@ pub spec fn Refusal.is_true_of(self, brace: Bar, house: House, piped: [Bar]) -> 
   match self {
     :one_gumdrop => brace.from == brace.to
     :on_a_stick => house.sticks.has(brace)
-    :already_piped => kept.has(brace)
+    :already_piped => piped.has(brace)
     :window_in_way(at) =>
       at < house.windows.size and house.windows[at].blocks(brace.segment(house.joints))
     :gumdrop_in_way(joint) => house.runs_over(brace, joint)
